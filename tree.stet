@@ -1,0 +1,103 @@
+// What finished playouts have taught about each line of play. There's one tree for all deals, so a
+// node stands for a sequence of moves, and a move in it may be legal in only some of them.
+
+// The game's own code for a move, which means the same thing in every deal.
+pub type Move = Int
+
+// A player or a team, numbered from 0. Each side gets a score of its own.
+pub type Side = Size
+
+// A position in `Tree.nodes`.
+pub type NodeId = Size
+
+pub const root: NodeId = 0
+
+// What's known about one move at one point of the game.
+pub data Statistics {
+  move: Move,
+
+  // How many finished playouts made the move.
+  visits: Size,
+
+  // How many finished playouts could have made it, from the first one that did.
+  available: Size,
+
+  // The mean final score of the side that made it, or 0 if it has no visits.
+  mean_score: F64,
+}
+
+// One decision in a playout. `legal` has no repeats, and includes `move`.
+pub data Step { side: Side, legal: List<Move>, move: Move }
+
+// Who moves next may depend on the deal, so an edge is found by its side as well as its move.
+type Edge { side: Side, statistics: Statistics, child: NodeId }
+
+// The edges are sorted by side and then by move.
+type Node { edges: List<Edge> = [] }
+
+// The nodes are in one list, so that nothing recurses, however long a game is.
+pub type Tree { nodes: List<Node> = [Node {}] }
+
+pub fn Tree.new() -> Tree { Tree {} }
+
+// Returns how many nodes there are, including the root.
+pub fn Tree.size(self) -> Size { @nodes.size }
+
+// Returns the node that a move leads to, or none if no finished playout has made it.
+pub fn Tree.child(self, node: NodeId, side: Side, move: Move) -> NodeId? {
+  @nodes[node].edges[try @nodes[node].find(side, move)].child
+}
+
+pub fn Tree.statistics(self, node: NodeId, side: Side, move: Move) -> Statistics {
+  at = @nodes[node].find(side, move) else return untried(move)
+  @nodes[node].edges[at].statistics
+}
+
+// Counts a finished playout, given its first steps from the root and each side's final score.
+pub fn Tree.record(edit self, line: [Step], scores: [F64]) {
+  var node = root
+  for step in line {
+    child = @child(node, step.side, step.move) else @add_child(node, step.side, step.move)
+    @nodes[node].count(step, scores[step.side])
+    node = child
+  }
+}
+
+fn Tree.add_child(edit self, node: NodeId, side: Side, move: Move) -> NodeId {
+  child = @nodes.size
+  @nodes.push(Node {})
+  at = @nodes[node].position(side, move)
+  @nodes[node].edges.insert(at, Edge { side, statistics: untried(move), child })
+  child
+}
+
+fn untried(move: Move) -> Statistics {
+  Statistics { move, visits: 0, available: 0, mean_score: 0.0 }
+}
+
+// Returns where an edge is, or where it would go.
+fn Node.position(self, side: Side, move: Move) -> Size {
+  @edges.partition_point(edge => (edge.side, edge.statistics.move) < (side, move))
+}
+
+fn Node.find(self, side: Side, move: Move) -> Size? {
+  at = @position(side, move)
+  edge = try @edges.get(at)
+  if edge.side == side and edge.statistics.move == move { at } else { none }
+}
+
+fn Node.count(edit self, step: Step, score: F64) {
+  for move in step.legal {
+    at = @find(step.side, move) else continue
+    edit statistics = @edges[at].statistics
+    statistics.available += 1
+    if move == step.move { statistics.add_visit(score) }
+  }
+}
+
+fn Statistics.add_visit(edit self, score: F64) {
+  @visits += 1
+
+  // Dividing first keeps the mean finite for any finite scores, which a total wouldn't be.
+  @mean_score += score / F64(@visits) - @mean_score / F64(@visits)
+}
