@@ -1,0 +1,70 @@
+// Decides which move to try next in the tree, and which to recommend in the end.
+import random
+import ./tree { Move, Statistics }
+
+// The lowest and highest final scores that one side has had. Moves are compared on this scale, so
+// that one exploration setting suits a game whatever its points are.
+pub type Scale { lowest: F64, highest: F64 }
+
+// Returns a scale that has seen no scores.
+pub fn Scale.new() -> Scale { Scale { lowest: F64.infinity(), highest: -F64.infinity() } }
+
+pub fn Scale.include(edit self, score: F64) {
+  @lowest = min(@lowest, score)
+  @highest = max(@highest, score)
+}
+
+// Returns 0 for the lowest score and 1 for the highest, or 0 if they're the same.
+fn Scale.fraction(self, score: F64) -> F64 {
+  // The difference of two halves can't overflow.
+  spread = @highest / 2.0 - @lowest / 2.0
+  if spread > 0.0 { (score / 2.0 - @lowest / 2.0) / spread } else { 0.0 }
+}
+
+// Returns the move to try, given the statistics of those that are legal in this deal. Untried moves
+// come first, in a random order.
+pub fn move_to_try(
+  options: [Statistics],
+  scale: Scale,
+  exploration: F64,
+  edit rng: random.Rng,
+) -> Move {
+  require not options.is_empty()
+
+  var chosen = 0, untried_count = 0
+  for at, option in options {
+    if option.visits > 0 { continue }
+    untried_count += 1
+    if rng.below(untried_count) == 0 { chosen = at }
+  }
+
+  if untried_count > 0 { return options[chosen].move }
+
+  var highest = -F64.infinity()
+  for at, option in options {
+    bound = upper_bound(option, scale, exploration)
+    if bound > highest { (chosen, highest) = (at, bound) }
+  }
+
+  options[chosen].move
+}
+
+// This is UCB1, with the move's availability in place of its parent's visits (Cowling, Powley and
+// Whitehouse, "Information Set Monte Carlo Tree Search", 2012). Otherwise a move that's seldom
+// legal would look neglected, and be tried whenever it was.
+fn upper_bound(option: Statistics, scale: Scale, exploration: F64) -> F64 {
+  doubt = (F64(option.available).ln() / F64(option.visits)).sqrt()
+  scale.fraction(option.mean_score) + exploration * doubt
+}
+
+// Returns the moves from best to worst, with untried ones last. Ties keep their order.
+pub fn ranked(options: [Statistics], scale: Scale) -> List<Statistics> {
+  options.sorted_by(option => (option.visits == 0, -lower_bound(option, scale)))
+}
+
+// A mean less two standard errors, at the most that the scale allows. The usual ranking is by
+// visits, but in a reused tree that favors the moves that earlier deals happened to allow.
+fn lower_bound(option: Statistics, scale: Scale) -> F64 {
+  if option.visits == 0 { return 0.0 }
+  scale.fraction(option.mean_score) - 1.0 / F64(option.visits).sqrt()
+}
