@@ -1,1 +1,130 @@
 // Chooses moves in games with hidden cards, by Monte Carlo tree search over imagined deals.
+import random
+import ./game { Choice, DealId, Game, Problem, ViewId }
+import ./policy { Scale }
+import ./tree { Move, Side, Statistics, Step, Tree }
+
+pub data Settings {
+  // How many players or teams have a score of their own.
+  sides: Int,
+  seed: u64,
+
+  // The weight of trying neglected moves, against scores that are scaled from 0 to 1.
+  exploration: F64,
+
+  // A playout that needs more moves than this is abandoned, since some games can go on forever.
+  max_moves: Int,
+}
+
+pub data Decision {
+  move: Move,
+
+  // Each of the player's moves, from best to worst. The first is `move`.
+  alternatives: List<Statistics>,
+
+  // How many of this search's playouts were counted, and how many weren't.
+  finished: Size,
+  abandoned: Size,
+}
+
+// One player's search, which lasts from turn to turn.
+pub type Searcher { settings: Settings, tree: Tree, scales: List<Scale>, rng: random.Rng }
+
+// A playout's steps in the tree, and its final scores, which are none if it was abandoned.
+data Playout { line: List<Step>, scores: List<F64>? }
+
+export fn Searcher.new(settings: Settings) -> Searcher fails Problem {
+  sides = Size.of(settings.sides) else fail :bad_settings
+  if sides < 1 or settings.max_moves < 1 { fail :bad_settings }
+  if not (settings.exploration.is_finite() and settings.exploration > 0.0) { fail :bad_settings }
+
+  scales = List.filled(sides, Scale.new())
+  Searcher { settings, tree: Tree.new(), scales, rng: random.new(settings.seed) }
+}
+
+// Runs more playouts, each in a new deal, and recommends one of the player's real moves. If this
+// fails, the playouts that had finished stay in the tree.
+export fn Searcher.search(edit self, view: ViewId, player: Choice, playouts: Size) -> Decision
+    fails Problem uses Game {
+  first = checked(player, @settings.sides)
+  var finished = 0
+  for _ in 0..playouts {
+    if @try_deal(view, first) { finished += 1 }
+  }
+
+  options = first.moves.map(move => @tree.statistics(tree.root, first.side, move))
+  alternatives = policy.ranked(options, @scales[first.side])
+  if alternatives[0].visits == 0 { fail :nothing_finished }
+  Decision { move: alternatives[0].move, alternatives, finished, abandoned: playouts - finished }
+}
+
+// Returns how many nodes the tree has, including its root.
+export fn Searcher.size(self) -> Size { @tree.size() }
+
+export fn explain(problem: Problem) -> Str { problem.message }
+
+// Plays out one new deal, and returns whether it finished and was counted.
+fn Searcher.try_deal(edit self, view: ViewId, first: Choice) -> Bool fails Problem {
+  var rng = random.new(@rng.next())
+  deal = game.imagine(view, rng.next()) else return false
+  playout = @play_out(deal.id, first, edit rng)
+  scores = playout.scores else return false
+  @tree.record(playout.line, scores)
+  for side, score in scores { @scales[side].include(score) }
+  true
+}
+
+// Follows the tree as far as one move that's new to it, and then plays at random. This only reads
+// the searcher, so nothing has to be undone if the playout is abandoned.
+fn Searcher.play_out(self, deal: DealId, first: Choice, edit rng: random.Rng) -> Playout
+    fails Problem {
+  var line = List<Step>(), node: tree.NodeId? = tree.root, played = 0
+  loop {
+    var choice = match Game.turn(deal) {
+      :to_move(offered) => checked(offered, @settings.sides)
+      :over(scores) => {
+        if played == 0 { fail :deal_does_not_fit }
+        if scores.size != @settings.sides or scores.any(x => not x.is_finite()) { fail :bad_scores }
+        return Playout { line, scores }
+      }
+      :failed => fail :game_failed
+    }
+
+    if played == 0 {
+      choice.moves.retain(move => first.moves.has(move))
+      if choice.side != first.side or choice.moves.is_empty() { fail :deal_does_not_fit }
+    }
+
+    if played >= @settings.max_moves { return Playout { line, scores: none } }
+
+    var move = 0
+    if node is some(here) {
+      move = @move_to_try(here, choice, edit rng)
+      node = @tree.child(here, choice.side, move)
+      line.push(Step { side: choice.side, legal: choice.moves, move })
+    } else {
+      move = choice.moves[rng.below(choice.moves.size)]
+    }
+
+    match Game.play(deal, move) {
+      :played => played += 1
+      :abandoned => return Playout { line, scores: none }
+      :failed => fail :game_failed
+    }
+  }
+}
+
+fn Searcher.move_to_try(self, node: tree.NodeId, choice: Choice, edit rng: random.Rng) -> Move {
+  options = choice.moves.map(move => @tree.statistics(node, choice.side, move))
+  policy.move_to_try(options, @scales[choice.side], @settings.exploration, edit rng)
+}
+
+// The moves are sorted so that their order, which may come from the real deal, can't sway the
+// search.
+fn checked(take choice: Choice, sides: Int) -> Choice fails Problem {
+  if not 0 <= choice.side < sides { fail :unknown_side }
+  if choice.moves.is_empty() { fail :no_moves }
+  choice.moves.sort()
+  choice.moves.dedup()
+  choice
+}

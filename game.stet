@@ -1,0 +1,45 @@
+// What the library asks of the caller's game. This port is all that it ever learns of the cards.
+import ./tree { Move }
+
+// The caller's own number for what one player knows.
+pub type ViewId = u64
+
+// The caller's own number for an imagined game.
+pub type DealId = u64
+
+// The side whose turn it is, and its legal moves. Their order doesn't matter, and nor do repeats.
+pub data Choice { side: Int, moves: List<Move> }
+
+// The answer `abandoned` gives up on one playout, and `failed` ends the search.
+pub port Game {
+  // Imagines a game that agrees with all that the player knows, using only `seed` for chance.
+  deal(view: ViewId, seed: u64) -> dealt(DealId) | abandoned | failed
+
+  // Says who is to move, or else each side's final score, where more is better.
+  turn(deal: DealId) -> to_move(Choice) | over(List<F64>) | failed
+
+  play(deal: DealId, move: Move) -> played | abandoned | failed
+  release(deal: DealId)
+}
+
+// An imagined game, which is released when it's dropped, even if memory runs out.
+pub unique type Deal { pub readonly id: DealId } cleanup Game.release(id)
+
+// Returns none if the game couldn't find a deal.
+pub fn imagine(view: ViewId, seed: u64) -> Deal? fails Problem {
+  match Game.deal(view, seed) {
+    :dealt(id) => Deal { id }
+    :abandoned => none
+    :failed => fail :game_failed
+  }
+}
+
+pub table Problem   | message: Str {
+  bad_settings      | "sides and max_moves must be at least 1, and exploration finite and above 0"
+  unknown_side      | "a side is negative, or isn't below the number of sides"
+  no_moves          | "a side is to move, but has no legal moves"
+  deal_does_not_fit | "a deal doesn't begin with this player to make one of its moves"
+  bad_scores        | "a finished game must have one finite score for each side"
+  game_failed       | "the game stopped the search"
+  nothing_finished  | "no playout has finished for any of the moves, so there's none to recommend"
+}

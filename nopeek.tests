@@ -1,0 +1,192 @@
+// A game that's written out in full. Each deal is a list of its possible endings, such as
+// "a1 b2 = 1 0": side a plays 1, side b plays 2, and they score 1 and 0. An ending of "?" is
+// abandoned at its last move, and one of "!" fails there.
+data Ending { moves: List<(Side, Move)>, outcome: Text }
+data Table { endings: List<Ending>, depth: Size = 0 }
+
+shared type FakeGame {
+  deals: List<List<Ending>>,
+  live: Map<DealId, Table> = Map(),
+  dealt: Size = 0,
+  lists_backward: Bool = false,
+}
+
+fn parse_ending(text: Str) -> Ending {
+  (moves, outcome) = text.cut('=')
+  Ending {
+    moves: moves.words().map(word => (Int(word[0] - 'a'), word[1..].to_int() else panic("a move"))),
+    outcome: (outcome else panic("an outcome")).trim(),
+  }
+}
+
+// Endings are separated by commas. An empty deal is one that the game can't find.
+fn fake(deals: [Str]) -> FakeGame {
+  FakeGame {
+    deals: deals.map(deal => deal.split(',').filter(text => not text.is_blank()).map(parse_ending)),
+  }
+}
+
+// Each method panics if it's given a deal that isn't live, or a move that isn't legal.
+FakeGame is Game {
+  fn deal(edit self, _view: ViewId, seed: u64) -> Game.deal {
+    endings = @deals[Int(seed % u64(@deals.size))]
+    if endings.is_empty() { return :abandoned }
+    @dealt += 1
+    @live[u64(@dealt)] = Table { endings }
+    :dealt(u64(@dealt))
+  }
+
+  fn turn(self, deal: DealId) -> Game.turn {
+    state = @live[deal]
+    ending = state.endings[0]
+    if ending.moves.size == state.depth {
+      return :over(ending.outcome.words().map(word => word.to_float() else F64.infinity()))
+    }
+
+    moves = state.endings.map(other => other.moves[state.depth].1)
+    side = ending.moves[state.depth].0
+    :to_move(Choice { side, moves: if @lists_backward { moves.reversed() + moves } else { moves } })
+  }
+
+  fn play(edit self, deal: DealId, move: Move) -> Game.play {
+    edit state = @live[deal]
+    depth = state.depth
+    state.endings.retain(ending => ending.moves[depth].1 == move)
+    state.depth += 1
+    ending = state.endings.first() else panic("an illegal move")
+    if ending.moves.size > state.depth { return :played }
+    match ending.outcome {
+      "?" => :abandoned
+      "!" => :failed
+      else => :played
+    }
+  }
+
+  fn release(edit self, deal: DealId) { _ = @live.swap_remove(deal) else panic("released twice") }
+}
+
+const usual = Settings { sides: 2, seed: 1, exploration: 0.7, max_moves: 100 }
+
+fn Searcher.think(edit self, moves: [Move], playouts: Size = 300) -> Decision {
+  @search(0, Choice { side: 0, moves }, playouts)
+}
+
+fn decide(moves: [Move], settings: Settings = usual) -> Decision {
+  var searcher = Searcher.new(settings)
+  searcher.think(moves)
+}
+
+test "the opponent is expected to find its best reply"
+    with Game = fake(["a1 b1 = 9 0, a1 b2 = 9 0, a1 b3 = 9 0, a1 b4 = 0 9, a2 b1 = 5 4"]) {
+  decision = decide([1, 2])
+  expect decision.move == 2 and decision.alternatives.map(option => option.move) == [2, 1]
+  expect (decision.finished, decision.abandoned) == (300, 0)
+  expect decision.alternatives.sum(option => option.visits) == 300
+  expect Game.dealt == 300 and Game.live.is_empty()
+}
+
+test "the player can't count on knowing the deal at its next turn"
+    with Game =
+      fake(["a1 a1 = 10 0, a1 a2 = 0 0, a2 = 7 0", "a1 a1 = 0 0, a1 a2 = 10 0, a2 = 7 0"]) {
+  expect decide([1, 2]).move == 2
+}
+
+test "a reply only counts in the deals that allow it" {
+  safe = "a1 b1 = 10 0, a2 = 6 4"
+  risky = "a1 b1 = 10 0, a1 b2 = 0 10, a2 = 6 4"
+  with Game = fake([safe, safe, safe, safe, risky]) { expect decide([1, 2]).move == 1 }
+  with Game = fake([safe, risky, risky, risky, risky]) { expect decide([1, 2]).move == 2 }
+}
+
+test "each of three sides plays for its own score"
+    with Game = fake([
+      "a1 b1 = 9 5 0, a1 b2 = 0 1 9, a2 = 6 0 0",
+      "a1 c1 = 0 9 1, a1 c2 = 9 0 5, a2 = 6 0 0",
+    ]) {
+  expect decide([1, 2], Settings { ..usual, sides: 3 }).move == 1
+}
+
+test "only the player's real moves are tried or recommended"
+    with Game = fake(["a1 = 1 0, a2 = 2 0, a3 = 9 0"]) {
+  decision = decide([4, 2, 1, 2])
+  expect decision.alternatives.map(option => option.move) == [2, 1, 4]
+  expect decision.alternatives[2].visits == 0 and Game.play(_, 3) never called
+}
+
+const mixed: List<Text> = [
+  "a1 b1 = 1 0, a1 b2 a1 = 3 2, a1 b2 a2 = 0 1, a2 = ?",
+  "a1 b3 = 0 2, a2 b1 = 2 1",
+  "",
+]
+
+fn mixed_game() -> FakeGame { fake(mixed.map(deal => deal[..])) }
+
+test "the answer depends on the seed, and not on the order of moves or on pauses" (seed: u64) {
+  settings = Settings { ..usual, seed }
+  var whole = Searcher.new(settings), parts = Searcher.new(settings)
+  with Game = mixed_game() { _ = whole.think([1, 2], 60) }
+  with Game = mixed_game() {
+    Game.lists_backward = true
+    for _ in 0..2 { _ = parts.think([2, 1], 30) }
+  }
+
+  expect whole.tree == parts.tree
+}
+
+test "another seed imagines other deals" with Game = mixed_game() {
+  expect decide([1, 2]) != decide([1, 2], Settings { ..usual, seed: 2 })
+}
+
+test "abandoned playouts change no counts" {
+  var searcher = Searcher.new(Settings { ..usual, max_moves: 3 })
+  before = with Game = mixed_game() { searcher.think([1, 2]) }
+  earlier = searcher.tree
+  with Game = fake([each("", "a1 b1 = ?, a2 b7 = ?", "a1 b2 a1 b1 = 1 0")]) {
+    expect searcher.think([1, 2], 20) == Decision { ..before, finished: 0, abandoned: 20 }
+    expect searcher.tree == earlier and Game.live.is_empty()
+  }
+}
+
+test "a game may last exactly max_moves" with Game = fake(["a1 b1 = 1 0"]) {
+  expect decide([1], Settings { ..usual, max_moves: 2 }).finished == 300
+  expect decide([1], Settings { ..usual, max_moves: 1 }) fails :nothing_finished
+}
+
+test "a game's mistake is reported, and its deal is released" {
+  (deal, problem) = each(
+    ("a1 c1 = 0 0", Problem.unknown_side),
+    ("b1 = 0 0", Problem.deal_does_not_fit),
+    ("a2 = 0 0", Problem.deal_does_not_fit),
+    ("= 0 0", Problem.deal_does_not_fit),
+    ("a1 = 0", Problem.bad_scores),
+    ("a1 = 0 infinite", Problem.bad_scores),
+    ("a1 b1 = !", Problem.game_failed),
+  )
+
+  with Game = fake([deal]) {
+    var searcher = Searcher.new(usual)
+    var reported: Problem? = none
+    _ = searcher.think([1]) catch e { reported = e }
+    expect reported == problem and searcher.size() == 1
+    expect Game.dealt == 1 and Game.live.is_empty()
+  }
+}
+
+test "a failed or empty answer ends the search" with Game = mixed_game() {
+  expect decide([]) fails :no_moves
+  Game.turn.answer_next(:to_move(Choice { side: 0, moves: [] }))
+  expect decide([1]) fails :no_moves
+  Game.turn.answer_next(:failed)
+  expect decide([1]) fails :game_failed
+  Game.deal.answer_next(:failed)
+  expect decide([1]) fails :game_failed
+  expect Game.live.is_empty()
+}
+
+test "bad settings are refused" {
+  expect Searcher.new(Settings { ..usual, sides: each(0, -1, Int.max_value()) }) fails :bad_settings
+  expect Searcher.new(Settings { ..usual, max_moves: 0 }) fails :bad_settings
+  for exploration in [0.0, -1.0, F64.infinity(), 0.0 / 0.0] {
+    expect Searcher.new(Settings { ..usual, exploration }) fails :bad_settings
+  }
+}
