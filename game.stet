@@ -19,19 +19,10 @@ pub port Game {
   turn(deal: DealId) -> to_move(Choice) | over(List<F64>) | failed
 
   play(deal: DealId, move: Move) -> played | abandoned | failed
+
+  // Each deal is released before the next is asked for. A call that runs out of memory stops where
+  // it is, so the caller then has to release the one that's left.
   release(deal: DealId)
-}
-
-// An imagined game, which is released when it's dropped, even if memory runs out.
-pub unique type Deal { pub readonly id: DealId } cleanup Game.release(id)
-
-// Returns none if the game couldn't find a deal.
-pub fn imagine(view: ViewId, seed: u64) -> Deal? fails Problem {
-  match Game.deal(view, seed) {
-    :dealt(id) => Deal { id }
-    :abandoned => none
-    :failed => fail :game_failed
-  }
 }
 
 pub table Problem   | message: Str {

@@ -66,8 +66,19 @@ export fn explain(problem: Problem) -> Str { problem.message }
 // Plays out one new deal, and returns whether it finished and was counted.
 fn Searcher.try_deal(edit self, view: ViewId, first: Choice) -> Bool fails Problem {
   var rng = random.new(@rng.next())
-  deal = game.imagine(view, rng.next()) else return false
-  playout = @play_out(deal.id, first, edit rng)
+  deal = match Game.deal(view, rng.next()) {
+    :dealt(id) => id
+    :abandoned => return false
+    :failed => fail :game_failed
+  }
+
+  // A `cleanup` wouldn't do for this, since registering one takes memory, which may have run out.
+  playout = @play_out(deal, first, edit rng) catch problem {
+    Game.release(deal)
+    fail problem
+  }
+
+  Game.release(deal)
   scores = playout.scores else return false
   @tree.record(playout.line, scores)
   for side, score in scores { @scales[side].include(score) }

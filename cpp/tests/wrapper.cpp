@@ -1,0 +1,225 @@
+// Tests what only a caller in C++ can show: exceptions, lifetimes, memory and threads.
+#include <cmath>
+#include <functional>
+#include <set>
+#include <thread>
+
+#include "expect.hpp"
+#include "nopeek.h"
+
+using nopeek::Move;
+using nopeek::Problem;
+using nopeek::Tree;
+
+namespace {
+
+// Side 0 plays 1 or 2. Side 1 answers with 3, or with 4 if it holds that card, which it does in one
+// deal out of five. Move 1 wins 10 unless it's answered with 4, and move 2 always wins 5.
+struct Gamble : nopeek::View {
+  std::function<void()> on_call = [] {};
+  bool finds_deals = true, allows_replies = true;
+  double prize = 10;
+  mutable int dealt = 0, released = 0;
+
+  struct Imagined : nopeek::Deal {
+    const Gamble &view;
+    bool holds_four;
+    std::vector<Move> played;
+
+    Imagined(const Gamble &view, bool holds_four) : view(view), holds_four(holds_four) { view.dealt++; }
+    ~Imagined() override { view.released++; }
+
+    bool is_over() const override { view.on_call(); return played.size() == 2; }
+    int side() const override { view.on_call(); return int(played.size()); }
+
+    void list_moves(std::vector<Move> &moves) const override {
+      view.on_call();
+      EXPECT(moves.empty());
+      if (played.empty()) moves = {1, 2};
+      else if (holds_four) moves = {3, 4};
+      else moves = {3};
+    }
+
+    bool play(Move move) override {
+      view.on_call();
+      EXPECT(played.empty() ? move == 1 || move == 2 : move == 3 || (move == 4 && holds_four));
+      played.push_back(move);
+      return played.size() == 1 || view.allows_replies;
+    }
+
+    double score(int side) const override {
+      view.on_call();
+      const double won = played[0] == 2 ? 5 : played[1] == 4 ? 0 : view.prize;
+      return side == 0 ? won : -won;
+    }
+  };
+
+  int side() const override { return 0; }
+  void list_moves(std::vector<Move> &moves) const override { moves = {1, 2}; }
+
+  std::unique_ptr<nopeek::Deal> deal(nopeek::Dice &dice) const override {
+    on_call();
+    if (!finds_deals) return nullptr;
+    return std::make_unique<Imagined>(*this, dice.below(5) == 0);
+  }
+};
+
+template <class Call>
+bool fails_with(Problem problem, Call call) {
+  try {
+    call();
+  } catch (const nopeek::Error &error) {
+    return error.problem() == problem;
+  }
+
+  return false;
+}
+
+void a_search_reports_each_alternative() {
+  Gamble view;
+  const auto decision = Tree(2, 7).search(view, 2000);
+  EXPECT(decision.move == 1 && decision.finished == 2000 && decision.abandoned == 0);
+  EXPECT(decision.alternatives.size() == 2);
+  const auto best = decision.alternatives[0], other = decision.alternatives[1];
+  EXPECT(best.move == 1 && std::abs(best.mean_score - 8) < 0.5 && best.available >= 1999);
+  EXPECT(other.move == 2 && other.mean_score == 5 && best.visits + other.visits == 2000);
+  EXPECT(best.visits > other.visits && view.dealt == 2000 && view.released == 2000);
+}
+
+void abandoned_playouts_change_no_counts() {
+  for (bool Gamble::*allows : {&Gamble::finds_deals, &Gamble::allows_replies}) {
+    Gamble view;
+    Tree tree(2, 7);
+    const auto before = tree.search(view, 3);
+    const auto size = tree.size();
+    view.*allows = false;
+    const auto after = tree.search(view, 50);
+    EXPECT(same_counts(before, after) && after.finished == 0 && after.abandoned == 50);
+    EXPECT(tree.size() == size && view.dealt == view.released);
+    EXPECT(fails_with(Problem::nothing_finished, [&] { Tree(2, 7).search(view, 50); }));
+  }
+}
+
+void an_exception_from_any_call_comes_back() {
+  struct Oops {};
+
+  // A playout makes 12 calls, so this covers each call of four of them.
+  for (int failing = 0; failing < 48; failing++) {
+    Gamble view;
+    Tree tree(2, 7), unbroken(2, 7);
+    tree.search(view, 2);
+    int calls = 0;
+    view.on_call = [&] { if (calls++ == failing) throw Oops{}; };
+    try {
+      tree.search(view, 10);
+      EXPECT(false);
+    } catch (Oops) {
+    }
+
+    EXPECT(calls == failing + 1 && view.dealt == view.released);
+    EXPECT(same_counts(tree.search(view, 0), unbroken.search(view, 2 + failing / 12)));
+    EXPECT(tree.search(view, 10).finished == 10);
+  }
+}
+
+// This stands in for malloc in the library, and can be told to run out.
+thread_local long allocations_left = -1;
+bool has_memory() { return allocations_left < 0 || (allocations_left > 0 && allocations_left--); }
+const nopeek_Allocator scarce_memory{
+    [](size_t size) { return has_memory() ? std::malloc(size) : nullptr; },
+    [](size_t size) { return has_memory() ? std::calloc(size, 1) : nullptr; },
+    [](void *block, size_t size) { return has_memory() ? std::realloc(block, size) : nullptr; },
+    std::free,
+};
+
+void deals_are_released_wherever_memory_runs_out() {
+  int stops_with_a_deal = 0;
+  for (long allowed = 0;; allowed++) {
+    Gamble view;
+    Tree tree(2, 7);
+    allocations_left = allowed;
+    try {
+      tree.search(view, 20);
+      allocations_left = -1;
+      break;
+    } catch (const std::bad_alloc &) {
+      allocations_left = -1;
+    }
+
+    EXPECT(view.dealt == view.released);
+    EXPECT(fails_with(Problem::tree_is_lost, [&] { tree.search(view, 1); }));
+    stops_with_a_deal += view.dealt > 0;
+  }
+
+  EXPECT(stops_with_a_deal > 0);
+}
+
+void mistakes_are_reported() {
+  Gamble view;
+  EXPECT(fails_with(Problem::bad_settings, [] { Tree(0, 7); }));
+  EXPECT(fails_with(Problem::bad_settings, [] { Tree(2, 7, {NAN, 100}); }));
+  EXPECT(fails_with(Problem::nothing_finished, [&] { Tree(2, 7, {0.7, 1}).search(view, 9); }));
+  EXPECT(fails_with(Problem::unknown_side, [&] { Tree(1, 7).search(view, 9); }));
+
+  struct Stuck : Gamble { void list_moves(std::vector<Move> &) const override {} };
+  struct OutOfTurn : Gamble { int side() const override { return 1; } };
+  EXPECT(fails_with(Problem::no_moves, [] { Tree(2, 7).search(Stuck(), 9); }));
+  EXPECT(fails_with(Problem::deal_does_not_fit, [] { Tree(2, 7).search(OutOfTurn(), 9); }));
+
+  view.prize = NAN;
+  EXPECT(fails_with(Problem::bad_scores, [&] { Tree(2, 7).search(view, 99); }));
+  EXPECT(view.dealt == view.released);
+
+  Tree tree(2, 7), moved = std::move(tree);
+  EXPECT(moved.size() == 1 && fails_with(Problem::tree_is_lost, [&] { tree.size(); }));
+}
+
+void a_game_may_search_with_another_tree_but_not_the_same_one() {
+  Gamble view, plain;
+  Tree tree(2, 7);
+  view.on_call = [&] {
+    EXPECT(fails_with(Problem::tree_is_busy, [&] { tree.search(plain, 1); }));
+    EXPECT(Tree(2, 8).search(plain, 3).finished == 3);
+  };
+
+  EXPECT(same_counts(tree.search(view, 20), Tree(2, 7).search(plain, 20)));
+  EXPECT(view.dealt == view.released && plain.dealt == plain.released);
+}
+
+void trees_on_several_threads_do_not_disturb_each_other() {
+  const auto alone = Tree(2, 7).search(Gamble(), 10000);
+  std::vector<std::thread> threads;
+  for (int count = 0; count < 4; count++) {
+    threads.emplace_back([&] { EXPECT(same_counts(Tree(2, 7).search(Gamble(), 10000), alone)); });
+  }
+
+  for (auto &thread : threads) thread.join();
+}
+
+void dice_repeat_and_reach_every_order() {
+  nopeek::Dice dice(0);
+  EXPECT(dice.next() == 0xe220a8397b1dcdaf);  // SplitMix64's published first number.
+  std::set<std::vector<int>> orders;
+  for (int count = 0; count < 100; count++) {
+    std::vector<int> cards{1, 2, 3};
+    dice.shuffle(cards);
+    orders.insert(cards);
+  }
+
+  EXPECT(orders.size() == 6);
+}
+
+}  // namespace
+
+int main() {
+  nopeek_use_allocator(&scarce_memory);
+  a_search_reports_each_alternative();
+  abandoned_playouts_change_no_counts();
+  an_exception_from_any_call_comes_back();
+  deals_are_released_wherever_memory_runs_out();
+  mistakes_are_reported();
+  a_game_may_search_with_another_tree_but_not_the_same_one();
+  trees_on_several_threads_do_not_disturb_each_other();
+  dice_repeat_and_reach_every_order();
+  std::puts("wrapper: passed");
+}
