@@ -58,6 +58,13 @@ export fn Searcher.search(edit self, view: ViewId, player: Choice, playouts: Siz
   Decision { move: alternatives[0].move, alternatives, finished, abandoned: playouts - finished }
 }
 
+// Follows a move that was really made, by any side, and keeps what was learned about the play after
+// it. Returns false if the move was new to the tree, which then starts again.
+export fn Searcher.advance(edit self, side: Int, move: Move) -> Bool fails Problem {
+  if not 0 <= side < @settings.sides { fail :unknown_side }
+  @tree.advance(side, move)
+}
+
 // Returns how many nodes the tree has, including its root.
 export fn Searcher.size(self) -> Size { @tree.size() }
 

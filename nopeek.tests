@@ -190,3 +190,25 @@ test "bad settings are refused" {
     expect Searcher.new(Settings { ..usual, exploration }) fails :bad_settings
   }
 }
+
+test "the tree is reused after real moves, but not for a move that the player lacks" {
+  var searcher = Searcher.new(usual)
+  with Game = fake(["a1 b1 a5 = 9 0, a1 b1 a6 = 4 0, a1 b1 a7 = 1 0, a2 = 0 0"]) {
+    expect searcher.think([1, 2]).move == 1
+  }
+
+  expect searcher.advance(2, 1) fails :unknown_side
+  expect searcher.advance(0, 1) and searcher.advance(1, 1) and searcher.size() == 4
+  with Game = fake(["a6 = 4 0, a7 = 1 0"]) {
+    inherited = searcher.think([6, 7], 0)
+    expect inherited.move == 6 and searcher.think([5, 6, 7], 0).move == 5
+    decision = searcher.think([6, 7], 10)
+    expect decision.move == 6
+    expect decision.alternatives.sum(x => x.visits)
+      == inherited.alternatives.sum(x => x.visits) + 10
+
+    // The move is known, but not for this side.
+    expect not searcher.advance(1, 6) and searcher.size() == 1
+    expect searcher.think([6, 7], 0) fails :nothing_finished
+  }
+}

@@ -63,6 +63,29 @@ pub fn Tree.record(edit self, line: [Step], scores: [F64]) {
   }
 }
 
+// Makes the node after this move the root, and drops every other line. If no finished playout began
+// with the move, this empties the tree and returns false.
+pub fn Tree.advance(edit self, side: Side, move: Move) -> Bool {
+  new_root = @child(root, side, move) else {
+    self = Tree.new()
+    return false
+  }
+
+  // The kept nodes are also the queue of those whose children haven't been moved yet.
+  var kept: List<Node> = [replace(edit @nodes[new_root], Node {})], parent = 0
+  while parent < kept.size {
+    for at in 0..kept[parent].edges.size {
+      child = replace(edit kept[parent].edges[at].child, kept.size)
+      kept.push(replace(edit @nodes[child], Node {}))
+    }
+
+    parent += 1
+  }
+
+  @nodes = kept
+  true
+}
+
 fn Tree.add_child(edit self, node: NodeId, side: Side, move: Move) -> NodeId {
   child = @nodes.size
   @nodes.push(Node {})

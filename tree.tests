@@ -29,16 +29,19 @@ fn Choice.side(self) -> Side { Int(@is_second_side) }
 fn Choice.allows(self, move: Move) -> Bool { move == @move or @others[move] }
 fn Playout.path(self) -> Path { @choices.map(choice => (choice.side(), Int(choice.move))) }
 
-fn tree_of(playouts: [Playout]) -> Tree {
-  var tree = Tree.new()
+fn Tree.record_all(edit self, playouts: [Playout]) {
   for playout in playouts {
     line = playout.choices.map(choice => {
       step(choice.side(), [0, 1, 2].filter(move => choice.allows(move)), choice.move)
     })
 
-    tree.record(line, playout.scores.map(score => F64(score)))
+    @record(line, playout.scores.map(score => F64(score)))
   }
+}
 
+fn tree_of(playouts: [Playout]) -> Tree {
+  var tree = Tree.new()
+  tree.record_all(playouts)
   tree
 }
 
@@ -83,4 +86,24 @@ fn expect_model(tree: Tree, playouts: [Playout]) {
 
 test "the counts agree with a plain list of playouts" (playouts: Playouts) {
   expect_model(tree_of(playouts), playouts)
+}
+
+test "advancing keeps just the playouts that began with the move" (
+  earlier: Playouts,
+  later: Playouts,
+  is_second_side: Bool,
+  move: Few,
+) {
+  side = Int(is_second_side)
+  var tree = tree_of(earlier), kept = List<Playout>()
+  for playout in earlier {
+    if playout.path().first() == (side, move) {
+      kept.push(Playout { ..playout, choices: playout.choices[1..] })
+    }
+  }
+
+  expect tree.advance(side, move) == not kept.is_empty()
+  expect_model(tree, kept)
+  tree.record_all(later)
+  expect_model(tree, kept + later)
 }

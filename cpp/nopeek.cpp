@@ -141,6 +141,14 @@ Decision Tree::search(const View &view, std::uint32_t playouts) {
   return decision;
 }
 
+bool Tree::advance(int side, Move move) {
+  State &tree = state();
+  nopeek_BoolOrProblem answer{};
+  tree.run([&] { answer = nopeek_Searcher_advance(&tree.searcher, side, move); });
+  if (answer.kind == nopeek_BoolOrProblem_failed) throw_problem(answer.failed);
+  return answer.ok;
+}
+
 std::size_t Tree::size() const {
   State &tree = state();
   std::int64_t size = 0;

@@ -148,6 +148,10 @@ class Tree {
   // This throws Error, or whatever your game threw. The playouts that had finished stay in the tree.
   Decision search(const View &view, std::uint32_t playouts);
 
+  // Call this for each move that's really made, by any side, to keep what was learned about the play
+  // after it. Returns false if the move was new to the tree, which then starts again.
+  bool advance(int side, Move move);
+
   // How many nodes the tree has, including its root.
   std::size_t size() const;
 

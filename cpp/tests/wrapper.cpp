@@ -86,6 +86,14 @@ void a_search_reports_each_alternative() {
   EXPECT(best.visits > other.visits && view.dealt == 2000 && view.released == 2000);
 }
 
+void a_tree_follows_real_moves() {
+  Tree tree(2, 7);
+  tree.search(Gamble(), 200);
+  EXPECT(fails_with(Problem::unknown_side, [&] { tree.advance(-1, 1); }) && tree.size() == 7);
+  EXPECT(tree.advance(0, 1) && tree.size() == 3);
+  EXPECT(!tree.advance(1, 9) && tree.size() == 1);
+}
+
 void abandoned_playouts_change_no_counts() {
   for (bool Gamble::*allows : {&Gamble::finds_deals, &Gamble::allows_replies}) {
     Gamble view;
@@ -179,6 +187,7 @@ void a_game_may_search_with_another_tree_but_not_the_same_one() {
   Tree tree(2, 7);
   view.on_call = [&] {
     EXPECT(fails_with(Problem::tree_is_busy, [&] { tree.search(plain, 1); }));
+    EXPECT(fails_with(Problem::tree_is_busy, [&] { tree.advance(0, 1); }));
     EXPECT(Tree(2, 8).search(plain, 3).finished == 3);
   };
 
@@ -214,6 +223,7 @@ void dice_repeat_and_reach_every_order() {
 int main() {
   nopeek_use_allocator(&scarce_memory);
   a_search_reports_each_alternative();
+  a_tree_follows_real_moves();
   abandoned_playouts_change_no_counts();
   an_exception_from_any_call_comes_back();
   deals_are_released_wherever_memory_runs_out();
