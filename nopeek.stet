@@ -1,5 +1,6 @@
 // Chooses moves in games with hidden cards, by Monte Carlo tree search over imagined deals.
 import random
+import ./detours { Detours }
 import ./game { Choice, DealId, Game, Problem, ViewId }
 import ./policy { Scale }
 import ./tree { Move, Side, Statistics, Step, Tree }
@@ -28,7 +29,13 @@ pub data Decision {
 }
 
 // One player's search, which lasts from turn to turn.
-pub type Searcher { settings: Settings, tree: Tree, scales: List<Scale>, rng: random.Rng }
+pub type Searcher {
+  settings: Settings,
+  tree: Tree,
+  scales: List<Scale>,
+  detours: Detours,
+  rng: random.Rng,
+}
 
 // A playout's steps in the tree, and its final scores, which are none if it was abandoned.
 data Playout { line: List<Step>, scores: List<F64>? }
@@ -39,7 +46,13 @@ export fn Searcher.new(settings: Settings) -> Searcher fails Problem {
   if not (settings.exploration.is_finite() and settings.exploration > 0.0) { fail :bad_settings }
 
   scales = List.filled(sides, Scale.new())
-  Searcher { settings, tree: Tree.new(), scales, rng: random.new(settings.seed) }
+  Searcher {
+    settings,
+    tree: Tree.new(),
+    scales,
+    detours: Detours.new(),
+    rng: random.new(settings.seed),
+  }
 }
 
 // Runs more playouts, each in a new deal, and recommends one of the player's real moves. If this
@@ -62,6 +75,7 @@ export fn Searcher.search(edit self, view: ViewId, player: Choice, playouts: Siz
 // it. Returns false if the move was new to the tree, which then starts again.
 export fn Searcher.advance(edit self, side: Int, move: Move) -> Bool fails Problem {
   if not 0 <= side < @settings.sides { fail :unknown_side }
+  @detours.clear()  // They name nodes, which are about to be renumbered.
   @tree.advance(side, move)
 }
 
@@ -86,7 +100,12 @@ fn Searcher.try_deal(edit self, view: ViewId, first: Choice) -> Bool fails Probl
   }
 
   Game.release(deal)
-  scores = playout.scores else return false
+  scores = playout.scores else {
+    @detours.add(@tree, playout.line)
+    return false
+  }
+
+  @detours.clear()
   @tree.record(playout.line, scores)
   for side, score in scores { @scales[side].include(score) }
   true
@@ -133,7 +152,11 @@ fn Searcher.play_out(self, deal: DealId, first: Choice, edit rng: random.Rng) ->
 }
 
 fn Searcher.move_to_try(self, node: tree.NodeId, choice: Choice, edit rng: random.Rng) -> Move {
-  options = choice.moves.map(move => @tree.statistics(node, choice.side, move))
+  var options = choice.moves.map(move => @tree.statistics(node, choice.side, move))
+  if choice.moves.any(move => not @detours.avoids(node, choice.side, move)) {
+    options.retain(option => not @detours.avoids(node, choice.side, option.move))
+  }
+
   policy.move_to_try(options, @scales[choice.side], @settings.exploration, edit rng)
 }
 

@@ -212,3 +212,26 @@ test "the tree is reused after real moves, but not for a move that the player la
     expect searcher.think([6, 7], 0) fails :nothing_finished
   }
 }
+
+test "moves that are always abandoned don't stall the search" {
+  deal = each(
+    "a1 b1 = 9 0, a1 b2 = 0 9, a2 = 5 4, a3 = ?, a4 = ?",
+    "a1 b1 = 9 0, a1 b2 = 0 9, a2 b1 = 5 4, a2 b2 = ?",
+    "a1 b1 = 9 0, a1 b2 = 0 9, a2 = 5 4, a3 b1 = ?",
+  )
+
+  with Game = fake([deal]) {
+    decision = decide([1, 2, 3, 4])
+    expect decision.move == 2 and decision.finished >= 95
+  }
+}
+
+test "a search goes on after every move has been abandoned"
+    with Game = fake([
+      "a1 = ?, a2 = ?",
+      "a1 = ?, a2 = 1 0",
+    ]) {
+  // Half the rounds finish in two playouts, and half are lost in three. So about 60 of the 300
+  // finish, give or take 5, where a stalled search finishes one.
+  expect decide([1, 2]).finished >= 40
+}
