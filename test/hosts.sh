@@ -20,3 +20,11 @@ checked="-O1 -g -fsanitize=address,undefined -fno-sanitize-recover=all"
 
 build wrapper "$checked" cpp/tests/wrapper.cpp
 "$out/wrapper"
+
+build whist -O2 -Iexamples cpp/tests/whist.cpp
+"$out/whist"
+
+build demo "$checked" examples/whist.cpp
+"$out/demo" 7 > "$out/hand"
+[ "$(grep -c '(' "$out/hand")" = 52 ]
+tail -n 1 "$out/hand" | grep '^North and South took'

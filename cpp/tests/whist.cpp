@@ -1,0 +1,125 @@
+// Plays whole games of the example, to test that the search is blind to hidden cards and plays well.
+#include "whist.hpp"
+
+#include "expect.hpp"
+
+using namespace whist;
+using nopeek::Move;
+using nopeek::Tree;
+
+namespace {
+
+std::vector<Move> legal_moves(const Game &game) {
+  std::vector<Move> moves;
+  game.list_moves(moves);
+  return moves;
+}
+
+bool is_legal(const Game &game, Move move) {
+  const auto moves = legal_moves(game);
+  return std::find(moves.begin(), moves.end(), move) != moves.end();
+}
+
+Move any_move(const Game &game, nopeek::Dice &dice) {
+  const auto moves = legal_moves(game);
+  return moves[dice.below(moves.size())];
+}
+
+// A beginner leads its highest card, takes a trick from the other team as cheaply as it can, and
+// otherwise throws its lowest card.
+Move beginners_move(const Game &game, nopeek::Dice &) {
+  auto moves = legal_moves(game);
+  auto worth = [](Card card) { return std::pair(suit(card) == trumps, card % 13); };
+  std::stable_sort(moves.begin(), moves.end(), [&](Card a, Card b) { return worth(a) < worth(b); });
+  if (game.table.trick_size == 0) return moves.back();
+  for (Card card : moves) {
+    if (team(game.table.winner) != game.side() && beats(card, game.table.winning_card)) return card;
+  }
+
+  return moves.front();
+}
+
+// Replays a history with one tree for seat 0, and returns that seat's decision at the end.
+nopeek::Decision decision_after(const Hands &hands, const std::vector<Move> &history) {
+  Game game(Table{}, hands);
+  Tree tree(2, 99);
+  for (Move move : history) {
+    if (game.table.to_play == 0) tree.search(View(game), 200);
+    EXPECT(is_legal(game, move));
+    tree.advance(game.side(), move);
+    game.play(move);
+  }
+
+  return tree.search(View(game), 200);
+}
+
+// At each turn the hidden cards are dealt again. Replaying the history with those also shows that
+// the example's deals agree with all that has been seen.
+void other_hidden_cards_give_the_same_move() {
+  int different_deals = 0;
+  for (int seed = 0; seed < 10; seed++) {
+    nopeek::Dice dice(seed);
+    Game game = new_game(dice);
+    const Hands real = game.hands;
+    std::vector<Move> history;
+    while (!game.is_over()) {
+      Move move = any_move(game, dice);
+      if (game.table.to_play == 0) {
+        std::unique_ptr<nopeek::Deal> imagined;
+        for (int tries = 0; tries < 100 && !imagined; tries++) imagined = View(game).deal(dice);
+        EXPECT(imagined != nullptr);
+
+        Hands other = static_cast<Game &>(*imagined).hands;
+        for (int seat = 0; seat < 4; seat++) {
+          other[seat] |= real[seat] & game.table.played;
+          EXPECT(__builtin_popcountll(other[seat]) == 13);
+        }
+
+        EXPECT(other[0] == real[0] && (other[0] | other[1] | other[2] | other[3]) == whole_pack);
+        different_deals += other != real;
+        const auto decision = decision_after(real, history);
+        EXPECT(same_counts(decision, decision_after(other, history)));
+        move = decision.move;
+      }
+
+      history.push_back(move);
+      game.play(move);
+    }
+  }
+
+  EXPECT(different_deals > 100);
+}
+
+// Each deal is played from both sides of the table, so an equal opponent would leave us 6.5 tricks.
+double mean_tricks_against(Move (*opponent)(const Game &, nopeek::Dice &)) {
+  const int deals = 100;
+  int tricks = 0;
+  for (int round = 0; round < 2 * deals; round++) {
+    const int our_team = round % 2;
+    nopeek::Dice dice(round / 2);
+    Game game = new_game(dice);
+    Tree trees[] = {Tree(2, 1), Tree(2, 2)};
+    while (!game.is_over()) {
+      Tree &ours = trees[game.table.to_play / 2];
+      const Move move = game.side() == our_team ? ours.search(View(game), 500).move : opponent(game, dice);
+      EXPECT(is_legal(game, move));
+      for (Tree &tree : trees) tree.advance(game.side(), move);
+      game.play(move);
+    }
+
+    tricks += game.table.tricks[our_team];
+  }
+
+  return tricks / (2.0 * deals);
+}
+
+}  // namespace
+
+int main() {
+  other_hidden_cards_give_the_same_move();
+  const double against_chance = mean_tricks_against(any_move);
+  const double against_beginners = mean_tricks_against(beginners_move);
+  std::printf("whist: %.2f of 13 tricks against random play, and %.2f against beginners\n",
+              against_chance, against_beginners);
+  EXPECT(against_chance > 7.5 && against_beginners > 6.5);
+}
