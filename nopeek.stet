@@ -37,6 +37,9 @@ pub type Searcher {
   rng: random.Rng,
 }
 
+// Where every playout begins. The moves are a set, since each deal's are looked up in it.
+data Start { side: Side, moves: Set<Move> }
+
 // A playout's steps in the tree, and its final scores, which are none if it was abandoned.
 data Playout { line: List<Step>, scores: List<F64>? }
 
@@ -60,9 +63,10 @@ export fn Searcher.new(settings: Settings) -> Searcher fails Problem {
 export fn Searcher.search(edit self, view: ViewId, player: Choice, playouts: Size) -> Decision
     fails Problem uses Game {
   first = checked(player, @settings.sides)
+  start = Start { side: first.side, moves: Set.of(first.moves) }
   var finished = 0
   for _ in 0..playouts {
-    if @try_deal(view, first) { finished += 1 }
+    if @try_deal(view, start) { finished += 1 }
   }
 
   options = first.moves.map(move => @tree.statistics(tree.root, first.side, move))
@@ -85,7 +89,7 @@ export fn Searcher.size(self) -> Size { @tree.size() }
 export fn explain(problem: Problem) -> Str { problem.message }
 
 // Plays out one new deal, and returns whether it finished and was counted.
-fn Searcher.try_deal(edit self, view: ViewId, first: Choice) -> Bool fails Problem {
+fn Searcher.try_deal(edit self, view: ViewId, start: Start) -> Bool fails Problem {
   var rng = random.new(@rng.next())
   deal = match Game.deal(view, rng.next()) {
     :dealt(id) => id
@@ -94,7 +98,7 @@ fn Searcher.try_deal(edit self, view: ViewId, first: Choice) -> Bool fails Probl
   }
 
   // A `cleanup` wouldn't do for this, since registering one takes memory, which may have run out.
-  playout = @play_out(deal, first, edit rng) catch problem {
+  playout = @play_out(deal, start, edit rng) catch problem {
     Game.release(deal)
     fail problem
   }
@@ -113,7 +117,7 @@ fn Searcher.try_deal(edit self, view: ViewId, first: Choice) -> Bool fails Probl
 
 // Follows the tree as far as one move that's new to it, and then plays at random. This only reads
 // the searcher, so nothing has to be undone if the playout is abandoned.
-fn Searcher.play_out(self, deal: DealId, first: Choice, edit rng: random.Rng) -> Playout
+fn Searcher.play_out(self, deal: DealId, start: Start, edit rng: random.Rng) -> Playout
     fails Problem {
   var line = List<Step>(), node: tree.NodeId? = tree.root, played = 0
   loop {
@@ -128,8 +132,8 @@ fn Searcher.play_out(self, deal: DealId, first: Choice, edit rng: random.Rng) ->
     }
 
     if played == 0 {
-      choice.moves.retain(move => first.moves.has(move))
-      if choice.side != first.side or choice.moves.is_empty() { fail :deal_does_not_fit }
+      choice.moves.retain(move => start.moves.has(move))
+      if choice.side != start.side or choice.moves.is_empty() { fail :deal_does_not_fit }
     }
 
     if played >= @settings.max_moves { return Playout { line, scores: none } }

@@ -24,6 +24,9 @@ build wrapper "$checked" cpp/tests/wrapper.cpp
 build whist -O2 -Iexamples cpp/tests/whist.cpp
 "$out/whist"
 
+build large -O2 -Iexamples cpp/tests/large.cpp
+"$out/large"
+
 build demo "$checked" examples/whist.cpp
 "$out/demo" 7 > "$out/hand"
 [ "$(grep -c '(' "$out/hand")" = 52 ]

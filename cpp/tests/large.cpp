@@ -1,0 +1,72 @@
+// Runs large searches: many playouts, many moves at a turn, and a very deep tree.
+#include <chrono>
+
+#include "expect.hpp"
+#include "whist.hpp"
+
+using nopeek::Move;
+using nopeek::Tree;
+
+namespace {
+
+// One side picks a number below `width`, `length` times, and scores 1 if its first was the highest.
+struct Picks : nopeek::View, nopeek::Deal {
+  int width, length, picked = 0;
+  Move first = 0;
+
+  Picks(int width, int length) : width(width), length(length) {}
+
+  bool is_over() const override { return picked == length; }
+  int side() const override { return 0; }
+  double score(int) const override { return first == width - 1; }
+
+  void list_moves(std::vector<Move> &moves) const override {
+    for (Move move = 0; move < width; move++) moves.push_back(move);
+  }
+
+  bool play(Move move) override {
+    if (picked++ == 0) first = move;
+    return true;
+  }
+
+  std::unique_ptr<nopeek::Deal> deal(nopeek::Dice &) const override {
+    return std::make_unique<Picks>(*this);
+  }
+};
+
+void many_playouts() {
+  nopeek::Dice dice(1);
+  Tree tree(2, 1);
+  const auto decision = tree.search(whist::View(whist::new_game(dice)), 1000000);
+  EXPECT(decision.finished == 1000000 && tree.size() == 1000001);
+
+  // Each playout added one node, so a move's visits are the size of its part of the tree.
+  EXPECT(tree.advance(0, decision.move));
+  EXPECT(std::int64_t(tree.size()) == decision.alternatives[0].visits);
+}
+
+void many_moves() {
+  const auto decision = Tree(1, 1).search(Picks(5000, 2), 10000);
+  EXPECT(decision.move == 4999 && decision.alternatives.size() == 5000);
+}
+
+void a_deep_tree() {
+  Tree tree(1, 1);
+  EXPECT(tree.search(Picks(1, 5000), 5000).finished == 5000 && tree.size() == 5001);
+  EXPECT(tree.advance(0, 0) && tree.size() == 5000);
+}
+
+void run(const char *name, void (*test)()) {
+  const auto start = std::chrono::steady_clock::now();
+  test();
+  const std::chrono::duration<double> time = std::chrono::steady_clock::now() - start;
+  std::printf("large: %s in %.1f s\n", name, time.count());
+}
+
+}  // namespace
+
+int main() {
+  run("a million playouts", many_playouts);
+  run("5,000 moves at each turn", many_moves);
+  run("a tree 5,000 deep", a_deep_tree);
+}
