@@ -5,6 +5,9 @@ import ./game { Choice, DealId, Game, Problem, ViewId }
 import ./policy { Scale }
 import ./tree { Move, Side, Statistics, Step, Tree }
 
+// Only a search reaches the game, so its claims cover every call that the library makes.
+claim never uses Game except [Searcher.search]
+
 pub data Settings {
   // How many players or teams have a score of their own.
   sides: Int,
@@ -62,15 +65,48 @@ export fn Searcher.new(settings: Settings) -> Searcher fails Problem {
 // fails, the playouts that had finished stay in the tree.
 export fn Searcher.search(edit self, view: ViewId, player: Choice, playouts: Size) -> Decision
     fails Problem uses Game {
+  // A move is only played if the deal has just listed it, with no other move played since.
+  claim before Game.play(deal, move) {
+    last Game.turn(deal) returned :to_move(choice) and choice.moves.has(move)
+  }
+
+  claim before Game.play(_, _) {
+    after Game.play(_, _) returned _ { Game.turn called }
+  }
+
+  // One deal is live at a time. Only that one is used or released, and none is left at the end.
+  claim before Game.deal(_, _) { live_deals() == 0 }
+  claim before Game.turn(deal) { is_live(deal) }
+  claim before Game.play(deal, _) { is_live(deal) }
+  claim before Game.release(deal) { is_live(deal) }
+  claim live_deals() == 0
+
+  // The move is one that the player can really make, and the alternatives are just those moves.
+  claim if succeeds { player.moves.has(result.move) }
+  claim if succeeds {
+    (every option in result.alternatives { player.moves.has(option.move) })
+      and every move in player.moves { result.alternatives.any(option => option.move == move) }
+  }
+
+  // Every playout is made and accounted for, and nothing is learned unless one reaches its end.
+  claim if succeeds {
+    Game.deal.calls.size == playouts and result.finished + result.abandoned == playouts
+  }
+
+  claim if succeeds { result.finished == ended_playouts() }
+
+  claim Game.turn returned :over(_) or @has_counts_of(old self)
+
   first = checked(player, @settings.sides)
   start = Start { side: first.side, moves: Set.of(first.moves) }
   var finished = 0
   for _ in 0..playouts {
+    invariant finished == ended_playouts()
+
     if @try_deal(view, start) { finished += 1 }
   }
 
-  options = first.moves.map(move => @tree.statistics(tree.root, first.side, move))
-  alternatives = policy.ranked(options, @scales[first.side])
+  alternatives = @alternatives(first)
   if alternatives[0].visits == 0 { fail :nothing_finished }
   Decision { move: alternatives[0].move, alternatives, finished, abandoned: playouts - finished }
 }
@@ -88,8 +124,22 @@ export fn Searcher.size(self) -> Size { @tree.size() }
 
 export fn explain(problem: Problem) -> Str { problem.message }
 
+// Returns what's known about each of a side's moves at the root, from best to worst.
+fn Searcher.alternatives(self, choice: Choice) -> List<Statistics> {
+  claim every option in result { choice.moves.has(option.move) }
+  claim every move in choice.moves { result.any(option => option.move == move) }
+
+  options = choice.moves.map(move => @tree.statistics(tree.root, choice.side, move))
+  policy.ranked(options, @scales[choice.side])
+}
+
 // Plays out one new deal, and returns whether it finished and was counted.
 fn Searcher.try_deal(edit self, view: ViewId, start: Start) -> Bool fails Problem {
+  // A playout that's abandoned, for any reason, or that fails, changes no counts.
+  claim (succeeds and result) or @has_counts_of(old self)
+  claim if succeeds { ended_playouts() == Int(result) }
+  claim if Game.play returned :abandoned { succeeds and not result }
+
   var rng = random.new(@rng.next())
   deal = match Game.deal(view, rng.next()) {
     :dealt(id) => id
@@ -119,8 +169,12 @@ fn Searcher.try_deal(edit self, view: ViewId, start: Start) -> Bool fails Proble
 // the searcher, so nothing has to be undone if the playout is abandoned.
 fn Searcher.play_out(self, deal: DealId, start: Start, edit rng: random.Rng) -> Playout
     fails Problem {
+  claim if succeeds { ended_playouts() == Int(result.scores is not none) }
+
   var line = List<Step>(), node: tree.NodeId? = tree.root, played = 0
   loop {
+    invariant ended_playouts() == 0
+
     var choice = match Game.turn(deal) {
       :to_move(offered) => checked(offered, @settings.sides)
       :over(scores) => {
@@ -156,6 +210,8 @@ fn Searcher.play_out(self, deal: DealId, start: Start, edit rng: random.Rng) -> 
 }
 
 fn Searcher.move_to_try(self, node: tree.NodeId, choice: Choice, edit rng: random.Rng) -> Move {
+  claim choice.moves.has(result)
+
   var options = choice.moves.map(move => @tree.statistics(node, choice.side, move))
   if choice.moves.any(move => not @detours.avoids(node, choice.side, move)) {
     options.retain(option => not @detours.avoids(node, choice.side, option.move))
@@ -167,9 +223,32 @@ fn Searcher.move_to_try(self, node: tree.NodeId, choice: Choice, edit rng: rando
 // The moves are sorted so that their order, which may come from the real deal, can't sway the
 // search.
 fn checked(take choice: Choice, sides: Int) -> Choice fails Problem {
+  claim if succeeds {
+    every move in result.moves { choice.moves.has(move) }
+  }
+
+  claim if succeeds {
+    every move in choice.moves { result.moves.has(move) }
+  }
+
   if not 0 <= choice.side < sides { fail :unknown_side }
   if choice.moves.is_empty() { fail :no_moves }
   choice.moves.sort()
   choice.moves.dedup()
   choice
+}
+
+spec fn Searcher.has_counts_of(self, other: Searcher) -> Bool {
+  identical(@tree, other.tree) and identical(@scales, other.scales)
+}
+
+spec fn ended_playouts() -> Int { Game.turn.calls.count(call => call.result is :over(_)) }
+
+// How many deals the game has handed out in this call, less the releases.
+spec fn live_deals() -> Int {
+  Game.deal.calls.count(call => call.result is :dealt(_)) - Game.release.calls.size
+}
+
+spec fn is_live(deal: DealId) -> Bool {
+  live_deals() == 1 and last Game.deal returned :dealt(latest) and latest == deal
 }

@@ -30,6 +30,7 @@ pub fn move_to_try(
   edit rng: random.Rng,
 ) -> Move {
   require not options.is_empty()
+  claim options.any(option => option.move == result)
 
   var chosen = 0, untried_count = 0
   for at, option in options {
@@ -59,6 +60,8 @@ fn upper_bound(option: Statistics, scale: Scale, exploration: F64) -> F64 {
 
 // Returns the moves from best to worst, with untried ones last. Ties keep their order.
 pub fn ranked(options: [Statistics], scale: Scale) -> List<Statistics> {
+  claim is_permutation(result, options)
+
   options.sorted_by(option => (option.visits == 0, -lower_bound(option, scale)))
 }
 

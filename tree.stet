@@ -49,6 +49,8 @@ pub fn Tree.child(self, node: NodeId, side: Side, move: Move) -> NodeId? {
 }
 
 pub fn Tree.statistics(self, node: NodeId, side: Side, move: Move) -> Statistics {
+  claim result.move == move
+
   at = @nodes[node].find(side, move) else return untried(move)
   @nodes[node].edges[at].statistics
 }
@@ -110,6 +112,12 @@ fn Node.find(self, side: Side, move: Move) -> Size? {
 }
 
 fn Node.count(edit self, step: Step, score: F64) {
+  // A move's counts are left alone by a playout in which it wasn't legal.
+  claim @edges.size == (old @edges).size
+  claim every at, edge in old @edges {
+    (edge.side == step.side and step.legal.has(edge.statistics.move)) or identical(@edges[at], edge)
+  }
+
   for move in step.legal {
     at = @find(step.side, move) else continue
     edit statistics = @edges[at].statistics
