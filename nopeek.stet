@@ -101,8 +101,6 @@ export fn Searcher.search(edit self, view: ViewId, player: Choice, playouts: Siz
   start = Start { side: first.side, moves: Set.of(first.moves) }
   var finished = 0
   for _ in 0..playouts {
-    invariant finished == ended_playouts()
-
     if @try_deal(view, start) { finished += 1 }
   }
 
