@@ -235,3 +235,32 @@ test "a search goes on after every move has been abandoned"
   // finish, give or take 5, where a stalled search finishes one.
   expect decide([1, 2]).finished >= 40
 }
+
+test "past the tree, any legal move may be played" with Game = fake(["a1 b1 = 1 0, a1 b2 = 2 0"]) {
+  var scores = Set<Int>()
+  for seed in 0..20 {
+    var searcher = Searcher.new(Settings { ..usual, seed: u64(seed) })
+    scores.add(searcher.think([1], 1).alternatives[0].mean_score.to_int() else panic("a score"))
+  }
+
+  expect scores == Set.of([1, 2])
+}
+
+test "the size of one side's points changes nothing" {
+  small = with Game = fake(["a1 b1 = 9 0, a1 b2 = 0 1, a2 = 5 0"]) { decide([1, 2]) }
+  large = with Game = fake(["a1 b1 = 9 -512, a1 b2 = 0 512, a2 = 5 -512"]) { decide([1, 2]) }
+  expect small == large
+}
+
+test "more exploration gives a poor move more visits" with Game = fake(["a1 = 1 0, a2 = 0 1"]) {
+  bold = decide([1, 2], Settings { ..usual, exploration: 3.0 })
+  expect bold.alternatives[1].visits > 2 * decide([1, 2]).alternatives[1].visits
+}
+
+test "a move that was abandoned last turn isn't avoided in this one" {
+  var searcher = Searcher.new(usual)
+  with Game = fake(["a1 = ?"]) { expect searcher.think([1], 1) fails :nothing_finished }
+  expect searcher.detours.avoids(tree.root, 0, 1)
+  _ = searcher.advance(0, 1)
+  expect not searcher.detours.avoids(tree.root, 0, 1)
+}
