@@ -12,3 +12,13 @@
 5. **The move that I get back is one that I can really play,** even from a reused tree.
 6. **A move isn't judged by the deals where it couldn't be played.**
 7. **A reused tree holds just what was learned about the moves that were really made.**
+
+## Other rules that a user would notice
+- The recommended move has the best mean score after a deduction for having few visits. It isn't always the most visited, since in a reused tree that would favor moves that earlier deals happened to allow. An exact tie goes to the lower code.
+- Each side's scores are scaled by the lowest and highest that it has had in any finished playout. `advance` keeps that scale.
+- At the player's own turn, only moves that both the view and the deal list are tried. A deal that has none of them, is already over or has another side to move ends the search with `deal_does_not_fit`.
+- If none of the view's moves has a finished playout, in this search or a kept one, the search fails with `nothing_finished`, even if there's only one move. A search of 0 playouts just reads the tree.
+- A move that's forced still gets all of its playouts, which grow the tree for later turns.
+- After an abandoned playout, the search steers around that line until a playout finishes.
+- Each search goes on with the tree's random numbers, so a second search at the same turn imagines new deals and may change the move.
+- `max_moves` is 10,000 unless the caller sets it.

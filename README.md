@@ -1,3 +1,68 @@
 # nopeek
 
-Chooses moves in games with hidden cards, for programs in C++. SPEC.md says what it's to do.
+Computer opponents for C++ card games, which play without seeing other hands.
+
+Your game keeps its rules. It imagines deals that agree with what one player knows, and the library grows one search tree across all of them (information set Monte Carlo tree search). You get a move, statistics for the alternatives, and a tree to reuse next turn. The search is written in Stet, behind a small C++17 wrapper.
+
+## Build it
+```sh
+stet build --lib c nopeek.stet -o dist
+cc -O2 -c dist/nopeek_rt.c -o dist/nopeek_rt.o
+c++ -std=c++17 -O2 -Idist -c cpp/nopeek.cpp -o dist/wrapper.o
+ar rs dist/libnopeek.a dist/nopeek_rt.o dist/wrapper.o
+```
+Your program needs only cpp/nopeek.hpp and dist/libnopeek.a. This builds and runs a hand of whist between four computer players:
+```sh
+c++ -std=c++17 -O2 -Icpp examples/whist.cpp dist/libnopeek.a -pthread -o dist/whist
+dist/whist 7
+```
+
+## Use it
+Start from [examples/high_card.cpp](examples/high_card.cpp), a whole caller in under 50 lines. [examples/whist.hpp](examples/whist.hpp) is a real game, with teams and deals that respect the suits a player has shown to lack. [cpp/nopeek.hpp](cpp/nopeek.hpp) is the reference.
+
+You implement two classes. A *side* is a player or a team, numbered from 0.
+
+| Class | It holds | It answers |
+|-|-|-|
+| `nopeek::View` | What the player who is to move knows | `side`, `list_moves`, and `deal`, which imagines the rest |
+| `nopeek::Deal` | One imagined game | `is_over`, `side`, `list_moves`, `play` and `score`. Its destructor releases it |
+
+Then keep one tree for each computer player, as [examples/whist.cpp](examples/whist.cpp) does:
+```cpp
+// At this player's turn:
+const nopeek::Decision decision = trees[seat].search(whist::View(game), 10000);
+
+// After anyone's move:
+for (nopeek::Tree &tree : trees) tree.advance(game.side(), decision.move);
+game.play(decision.move);
+```
+`decision.alternatives` has each move's visits, availability and mean score, from best to worst.
+
+- **Not peeking takes both of us.** The library sees only what your View and its deals say. Keep the real hidden cards out of the View, and out of the seed, and take all chance from the `Dice`.
+- **A move's code means the same in every deal.** Use the card, and not its place in a hand.
+- **Give another player's face-down move one code,** whatever the card, and have the Deal pick the card. Otherwise the search plans its later turns as if it had seen it.
+- **Make a card that's turned up, or that this player draws, a move** with no alternative, whose code is the card. The tree then branches on it. If you don't, a reused tree's statistics mix all the cards that it might have been.
+- **To abandon a playout,** return null from `deal` or false from `play`. It changes no counts, so a move is judged only by its playouts that finish. Score a draw as a finished game.
+- **The budget is playouts and not time,** so that a seed repeats. To stay within a frame, call `search` several times with a few each.
+- **An exception from your game** comes out of `search`, and the tree is still usable.
+
+In whist, a playout from the first trick takes about 6 µs, and adds about 120 bytes to the tree. With 500 playouts a move, it takes 8.6 of the 13 tricks from random players, and 6.9 from ones that win each trick as cheaply as they can. As in any search of this kind, it doesn't bluff or read anything into others' choices, unless your deals do.
+
+## What's proved
+These hold for the Stet code, whatever your game answers.
+- A move is only played in a deal that has just listed it as legal.
+- There's one deal at a time, and it isn't used after its release. When a search returns, with a move or an error, each of its deals has been released exactly once.
+- A playout that's abandoned or fails leaves the tree and its counts exactly as they were.
+- If a search gives a move, it's one of the view's moves, and the alternatives have all of those and no others. The search asked for as many deals as you gave it playouts, and `finished` is the number that reached the end of the game.
+
+The compiler also checks that a search reaches nothing but your game, so it has no clock or randomness of its own beyond the seed.
+
+## What's only tested
+- That a search gives a move at all when the game is sound, and how good the move is.
+- What a finished playout adds to the counts, including availability, and what `advance` keeps. Both are compared with a plain model.
+- That other hidden cards give the same move and statistics, over whole games of whist with a reused tree.
+- All of the C++ wrapper: exceptions, threads, and releasing the live deal when memory runs out.
+
+Settings, sides and scores are checked on every call, and so is that each deal begins with the view's side and one of its moves. Nothing can check that your deals agree with what the player knows. Indexes and counters inside the library are checked as it runs.
+
+test/hosts.sh builds the library and runs the C++ tests in cpp/tests/. The Stet tests are in the .tests files.

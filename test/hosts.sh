@@ -31,3 +31,7 @@ build demo "$checked" examples/whist.cpp
 "$out/demo" 7 > "$out/hand"
 [ "$(grep -c '(' "$out/hand")" = 52 ]
 tail -n 1 "$out/hand" | grep '^North and South took'
+
+build high_card "$checked" examples/high_card.cpp
+[ "$("$out/high_card")" = "With a 1, fold.
+With a 5, bet." ]
