@@ -18,20 +18,38 @@ build() {
 # The sanitizers catch a deal that leaks, is freed twice or is used after its release.
 checked="-O1 -g -fsanitize=address,undefined -fno-sanitize-recover=all"
 
-build wrapper "$checked" cpp/tests/wrapper.cpp
-"$out/wrapper"
+test_wrapper() {
+  build wrapper "$checked" cpp/tests/wrapper.cpp
+  "$out/wrapper"
+}
 
-build whist -O2 -Iexamples cpp/tests/whist.cpp
-"$out/whist"
+test_whist() {
+  build whist -O2 -Iexamples cpp/tests/whist.cpp
+  "$out/whist"
+}
 
-build large -O2 -Iexamples cpp/tests/large.cpp
-"$out/large"
+test_large() {
+  build large -O2 -Iexamples cpp/tests/large.cpp
+  "$out/large"
+}
 
-build demo "$checked" examples/whist.cpp
-"$out/demo" 7 > "$out/hand"
-[ "$(grep -c '(' "$out/hand")" = 52 ]
-tail -n 1 "$out/hand" | grep '^North and South took'
+test_examples() {
+  build demo "$checked" examples/whist.cpp
+  "$out/demo" 7 > "$out/hand"
+  [ "$(grep -c '(' "$out/hand")" = 52 ]
+  tail -n 1 "$out/hand" | grep '^North and South took'
 
-build high_card "$checked" examples/high_card.cpp
-[ "$("$out/high_card")" = "With a 1, fold.
+  build high_card "$checked" examples/high_card.cpp
+  [ "$("$out/high_card")" = "With a 1, fold.
 With a 5, bet." ]
+}
+
+running=
+for name in wrapper whist large examples; do
+  "test_$name" &
+  running="$running $!"
+done
+
+status=0
+for job in $running; do wait "$job" || status=1; done
+exit $status
