@@ -58,6 +58,8 @@ struct Gamble : nopeek::View {
   void list_moves(std::vector<Move> &moves) const override { moves = {1, 2}; }
 
   std::unique_ptr<nopeek::Deal> deal(nopeek::Dice &dice) const override {
+    // A game may keep every deal in one buffer, so the last has to be gone before the next is begun.
+    EXPECT(dealt == released);
     on_call();
     if (!finds_deals) return nullptr;
     return std::make_unique<Imagined>(*this, dice.below(5) == 0);
