@@ -137,6 +137,14 @@ test "another seed imagines other deals" with Game = mixed_game() {
   expect decide([1, 2]) != decide([1, 2], Settings { ..usual, seed: 2 })
 }
 
+// A saved game has to replay after an upgrade. cpp/tests/wrapper.cpp expects these seeds too.
+test "a seed gives the same deals in every run" with Game = fake(["a1 = 0 0"]) {
+  var searcher = Searcher.new(Settings { ..usual, seed: 42 })
+  _ = searcher.think([1], 3)
+  expect Game.deal.calls.map(call => call.args.seed)
+    == [0x8ee445d14631c453, 0x9f62288718cc63b6, 0x677934ebdad555c5]
+}
+
 test "abandoned playouts change no counts" {
   var searcher = Searcher.new(Settings { ..usual, max_moves: 3 })
   before = with Game = mixed_game() { searcher.think([1, 2]) }

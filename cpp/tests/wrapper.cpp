@@ -66,6 +66,25 @@ struct Gamble : nopeek::View {
   }
 };
 
+// Side 0 makes the same forced move `length` times. This notes the first number of each deal's dice.
+struct March : nopeek::View, nopeek::Deal {
+  int length;
+  mutable std::vector<std::uint64_t> rolls;
+
+  explicit March(int length) : length(length) {}
+
+  bool is_over() const override { return length == 0; }
+  int side() const override { return 0; }
+  void list_moves(std::vector<Move> &moves) const override { moves = {1}; }
+  bool play(Move) override { length--; return true; }
+  double score(int) const override { return 0; }
+
+  std::unique_ptr<nopeek::Deal> deal(nopeek::Dice &dice) const override {
+    rolls.push_back(dice.next());
+    return std::make_unique<March>(length);
+  }
+};
+
 template <class Call>
 bool fails_with(Problem problem, Call call) {
   try {
@@ -86,6 +105,47 @@ void a_search_reports_each_alternative() {
   EXPECT(best.move == 1 && std::abs(best.mean_score - 8) < 0.5 && best.available >= 1999);
   EXPECT(other.move == 2 && other.mean_score == 5 && best.visits + other.visits == 2000);
   EXPECT(best.visits > other.visits && view.dealt == 2000 && view.released == 2000);
+}
+
+std::vector<std::uint64_t> rolls_for(std::uint64_t seed) {
+  March view(1);
+  Tree(1, seed).search(view, 3);
+  return view.rolls;
+}
+
+void every_bit_of_the_seed_changes_the_deals() {
+  std::set<std::uint64_t> seen;
+  for (std::uint64_t roll : rolls_for(0)) seen.insert(roll);
+  for (int bit = 0; bit < 64; bit++) {
+    for (std::uint64_t roll : rolls_for(std::uint64_t(1) << bit)) seen.insert(roll);
+  }
+
+  EXPECT(seen.size() == 3 * 65);
+}
+
+// A saved game has to replay in another process. nopeek.tests expects the same seeds of the library,
+// so this also shows that the wrapper adds nothing of its own.
+void a_seed_gives_the_same_deals_in_every_run() {
+  std::vector<std::uint64_t> expected;
+  for (std::uint64_t seed : {0x8ee445d14631c453u, 0x9f62288718cc63b6u, 0x677934ebdad555c5u}) {
+    expected.push_back(nopeek::Dice(seed).next());
+  }
+
+  EXPECT(rolls_for(42) == expected);
+}
+
+void a_playout_may_have_10000_moves_unless_that_is_set() {
+  EXPECT(Tree(1, 7).search(March(10000), 1).finished == 1);
+  EXPECT(fails_with(Problem::nothing_finished, [] { Tree(1, 7).search(March(10001), 1); }));
+  EXPECT(Tree(1, 7, {0.7, 10001}).search(March(10001), 1).finished == 1);
+  EXPECT(fails_with(Problem::nothing_finished, [] { Tree(1, 7, {0.7, 10001}).search(March(10002), 1); }));
+}
+
+void exploration_is_0_7_unless_it_is_set() {
+  const auto usual = Tree(2, 7).search(Gamble(), 2000);
+  EXPECT(same_counts(usual, Tree(2, 7, {0.7, 100}).search(Gamble(), 2000)));
+  const auto bold = Tree(2, 7, {3.0, 100}).search(Gamble(), 2000);
+  EXPECT(bold.alternatives[1].visits > 2 * usual.alternatives[1].visits);
 }
 
 void a_tree_follows_real_moves() {
@@ -225,6 +285,10 @@ void dice_repeat_and_reach_every_order() {
 int main() {
   nopeek_use_allocator(&scarce_memory);
   a_search_reports_each_alternative();
+  every_bit_of_the_seed_changes_the_deals();
+  a_seed_gives_the_same_deals_in_every_run();
+  a_playout_may_have_10000_moves_unless_that_is_set();
+  exploration_is_0_7_unless_it_is_set();
   a_tree_follows_real_moves();
   abandoned_playouts_change_no_counts();
   an_exception_from_any_call_comes_back();
