@@ -112,6 +112,12 @@ export fn Searcher.search(edit self, view: ViewId, player: Choice, playouts: Siz
 // Follows a move that was really made, by any side, and keeps what was learned about the play after
 // it. Returns false if the move was new to the tree, which then starts again.
 export fn Searcher.advance(edit self, side: Int, move: Move) -> Bool fails Problem {
+  claim fails == not 0 <= side < (old @settings).sides
+  claim if fails { identical(self, old self) }
+
+  // The settings, the scales and the random numbers are kept.
+  claim identical(self, Searcher { ..old self, tree: @tree, detours: @detours })
+
   if not 0 <= side < @settings.sides { fail :unknown_side }
   @detours.clear()  // They name nodes, which are about to be renumbered.
   @tree.advance(side, move)

@@ -260,6 +260,46 @@ test "the size of one side's points changes nothing" {
   expect small == large
 }
 
+// At the root, side b has 3 from one playout of move 1, and 2 from 25 of move 2. The deduction for
+// few visits is 1 and 0.2 of the scale, so move 2 is better unless the scale is narrower than 1.25.
+fn Searcher.learn_lucky_and_sound(edit self, score_of_a: Str) {
+  player = Choice { side: 1, moves: [1, 2] }
+  with Game = fake(["b1 = {score_of_a} 3"]) { _ = @search(0, player, 1) }
+  with Game = fake(["b2 = 0 2"]) { _ = @search(0, player, 25) }
+}
+
+fn Searcher.best_for_b(edit self) -> Move {
+  with Game = fake([]) { @search(0, Choice { side: 1, moves: [1, 2] }, 0).move }
+}
+
+test "a side's moves are ranked on its own scale" {
+  var searcher = Searcher.new(usual)
+  searcher.learn_lucky_and_sound(each("0", "1", "-500"))
+  expect searcher.best_for_b() == 1
+
+  // A third move widens b's scale, and leaves a's alone.
+  with Game = fake(["b3 = 0 0"]) { _ = searcher.search(0, Choice { side: 1, moves: [3] }, 1) }
+  expect searcher.best_for_b() == 2
+}
+
+test "advancing keeps the scales, whether or not the tree knew the move" {
+  var searcher = Searcher.new(usual)
+  with Game = fake(["a1 = 0 0"]) { _ = searcher.think([1], 1) }
+  move = each(1, 9)
+  expect searcher.advance(0, move) == (move == 1)
+
+  // It's only the score from before the advance that makes b's scale wide.
+  searcher.learn_lucky_and_sound("0")
+  expect searcher.best_for_b() == 2
+}
+
+test "an exact tie goes to the lower code" with Game = fake(["a-4 = 1 0, a2 = 1 0, a7 = 1 0"]) {
+  decision = decide(each([-4, 2, 7, 8, 9], [9, 8, 7, 2, -4], [2, 9, -4, 8, 7]))
+  expect decision.alternatives.map(option => (option.move, option.visits))
+    == [(-4, 100), (2, 100), (7, 100), (8, 0), (9, 0)]
+  expect decision.move == -4
+}
+
 test "more exploration gives a poor move more visits" with Game = fake(["a1 = 1 0, a2 = 0 1"]) {
   bold = decide([1, 2], Settings { ..usual, exploration: 3.0 })
   expect bold.alternatives[1].visits > 2 * decide([1, 2]).alternatives[1].visits
