@@ -1,0 +1,156 @@
+// Compares whole searches with a plain model, which learns from what the game saw of each playout.
+// It uses only the library's exports.
+import ./game { Choice, Game }
+import ./nopeek { Searcher }
+import ./random_game { Calls, Playout, RandomGame, Turn, all_moves, settings_for, sides }
+import ./tree { Move, Side, Statistics }
+
+with Game = RandomGame.new()
+
+type Path = List<(Side, Move)>
+data Counts { visits: Size = 0, available: Size = 0, total: F64 = 0.0 }
+
+type Model {
+  exploration: F64,
+  counts: Map<Path, Counts> = Map(),
+  avoided: Set<Path> = Set(),
+  every_score: List<List<F64>> = [],
+}
+
+fn Model.scaled_mean(self, side: Side, counts: Counts) -> F64 {
+  scores = @every_score.map(scores => scores[side])
+  (lowest, highest) = (scores.min() else 0.0, scores.max() else 0.0)
+  if lowest == highest { return 0.0 }
+  (counts.total / F64(counts.visits) - lowest) / (highest - lowest)
+}
+
+// How much a move deserves to be tried next.
+fn Model.promise(self, path: Path, side: Side, move: Move) -> F64 {
+  line = path + [(side, move)]
+  if @avoided.has(line) { return -1.0 }
+  counts = @counts.get(line) else return F64.infinity()
+  doubt = (F64(counts.available).ln() / F64(counts.visits)).sqrt()
+  @scaled_mean(side, counts) + @exploration * doubt
+}
+
+fn Model.expect_best_try(self, path: Path, turn: Turn) {
+  // If every move is being avoided, then none is.
+  is_trapped = turn.listed.all(move => @avoided.has(path + [(turn.side, move)]))
+  model = if is_trapped { Model { ..self, avoided: Set() } } else { self }
+  tried = model.promise(path, turn.side, turn.move)
+  expect turn.listed.has(turn.move)
+  expect turn.listed.all(move => model.promise(path, turn.side, move) <= tried + 1e-9)
+}
+
+fn Model.learn(edit self, playout: Playout, players_moves: [Move]) {
+  var turns = playout.turns, path = Path(), in_tree = List<(Path, Turn)>()
+  turns[0].listed.retain(move => players_moves.has(move))
+  for turn in turns {
+    @expect_best_try(path, turn)
+    in_tree.push((path, turn))
+    path.push((turn.side, turn.move))
+    if not @counts.has(path) { break }
+  }
+
+  scores = playout.scores else {
+    while not path.is_empty() and @avoided.has(path) { _ = path.pop() }
+    if path.is_empty() { @avoided.clear() } else { @avoided.add(path) }
+    return
+  }
+
+  @avoided.clear()
+  @every_score.push(scores)
+  for (before, turn) in in_tree {
+    edit made = @counts.get_or_insert(before + [(turn.side, turn.move)], Counts {})
+    made.visits += 1
+    made.total += scores[turn.side]
+    for move in turn.listed {
+      if edit @counts.get(before + [(turn.side, move)]) is some(counts) { counts.available += 1 }
+    }
+  }
+}
+
+fn Model.advance(edit self, step: (Side, Move)) -> Bool {
+  was_known = @counts.has([step])
+  var kept = Map<Path, Counts>()
+  for path, counts in @counts {
+    if path.size > 1 and path[0] == step { kept[path[1..]] = counts }
+  }
+
+  @counts = kept
+  @avoided.clear()
+  was_known
+}
+
+// How much a move deserves to be recommended.
+fn Model.merit(self, path: Path, side: Side, move: Move) -> F64 {
+  counts = @counts.get(path + [(side, move)]) else return -F64.infinity()
+  @scaled_mean(side, counts) - 1.0 / F64(counts.visits).sqrt()
+}
+
+// Searches, and checks the answer against the model's counts after `path`.
+fn Model.search(edit self, edit searcher: Searcher, path: Path, player: Choice, playouts: Size) {
+  earlier = Game.playouts.size
+  decision: nopeek.Decision? = searcher.search(0, player, playouts) catch :nothing_finished { none }
+  made = Game.playouts[earlier..]
+  for playout in made { @learn(playout, player.moves) }
+
+  is_known = player.moves.any(move => @counts.has(path + [(player.side, move)]))
+  expect (decision is not none) == is_known
+  answer = decision else return
+  finished = made.count(playout => playout.scores is not none)
+  expect (answer.finished, answer.abandoned) == (finished, playouts - finished)
+  expect answer.move == answer.alternatives[0].move
+  expect answer.alternatives.map(option => option.move).sorted() == player.moves
+  @expect_alternatives(path, player.side, answer.alternatives)
+}
+
+fn Model.expect_alternatives(self, path: Path, side: Side, alternatives: [Statistics]) {
+  for at, option in alternatives {
+    counts = @counts.get(path + [(side, option.move)]) else Counts {}
+    expect (option.visits, option.available) == (counts.visits, counts.available)
+    expect (option.mean_score - counts.total / F64(max(counts.visits, 1))).abs() < 1e-9
+    for better in alternatives[..at] {
+      expect @merit(path, side, better.move) + 1e-9 >= @merit(path, side, option.move)
+      if (better.visits, better.mean_score) == (option.visits, option.mean_score) {
+        expect better.move < option.move
+      }
+    }
+  }
+}
+
+// Reads the counts at every node, by advancing to it in a copy of the searcher.
+fn Model.expect_whole_tree(edit self, searcher: Searcher, path: Path) {
+  for side in 0..sides {
+    var reader = copy searcher
+    @search(edit reader, path, Choice { side, moves: all_moves }, 0)
+    for move in all_moves {
+      if not @counts.has(path + [(side, move)]) { continue }
+      var next = copy searcher
+      expect next.advance(side, move)
+      @expect_whole_tree(next, path + [(side, move)])
+    }
+  }
+}
+
+test "searches try, count and rank moves as a plain model does" (seed: u64, calls: Calls) {
+  settings = settings_for(seed)
+  var searcher = Searcher.new(settings), model = Model { exploration: settings.exploration }
+  for call in calls {
+    match call {
+      :search(player, playouts) => {
+        Game.seat(player)
+        choice = Choice { side: player.side, moves: player.moves() }
+        model.search(edit searcher, [], choice, playouts)
+      }
+      :advance(side, move) => expect searcher.advance(side, move) == model.advance((side, move))
+      :follow_last_playout => {
+        (side, move) = Game.likely_step()
+        expect searcher.advance(side, move) == model.advance((side, move))
+      }
+    }
+
+    expect searcher.size() == model.counts.size + 1
+    model.expect_whole_tree(searcher, [])
+  }
+}

@@ -1,0 +1,95 @@
+// A game with random rules, for the tests that run generated searches. Like a real one, it answers
+// from the deal's seed and the moves so far. It notes each playout, for a test to look at.
+import random
+import ./game { Choice, DealId, Game, Problem, ViewId }
+import ./nopeek { Decision, Searcher, Settings }
+import ./tree { Move, Side }
+
+pub const sides = 3
+
+// With so few moves, playouts often begin alike.
+pub const all_moves: List<Move> = [-1, 0, 1, 2]
+
+type AnySide = Int where 0 <= it <= 2
+type AnyMove = Int where -1 <= it <= 2
+type Playouts = Int where 0 <= it <= 30
+
+// A player has `move`, and each of `all_moves` that `others` marks.
+pub data Player { side: AnySide, move: AnyMove, others: [Bool; 4] }
+
+pub fn Player.moves(self) -> List<Move> {
+  all_moves.filter(move => move == @move or @others[move + 1])
+}
+
+pub type Call = search(Player, Playouts) | advance(AnySide, AnyMove) | follow_last_playout
+pub type Calls = List<Call> where it.size <= 8
+
+pub fn settings_for(seed: u64) -> Settings {
+  Settings { sides, seed, exploration: [0.2, 0.7, 3.0][Int(seed % 3)], max_moves: 5 }
+}
+
+pub data Turn { side: Side, listed: List<Move>, move: Move }
+
+// The scores are none if it didn't reach the end.
+pub data Playout { seed: u64, turns: List<Turn> = [], scores: List<F64>? = none }
+
+pub shared type RandomGame {
+  pub readonly playouts: List<Playout> = [],
+  player: Player = Player { side: 0, move: 0, others: [false; 4] },
+}
+
+pub fn RandomGame.new() -> RandomGame { RandomGame {} }
+
+// Returns the first step of the latest finished playout, which the tree is likely to know.
+pub fn RandomGame.likely_step(self) -> (Side, Move) {
+  playout = @playouts.last_where(playout => playout.scores is not none) else return (0, 0)
+  (playout.turns[0].side, playout.turns[0].move)
+}
+
+// The next deals begin with this player to move.
+pub fn RandomGame.seat(edit self, player: Player) { @player = player }
+
+fn Playout.dice(self, purpose: Int) -> random.Rng {
+  var position = purpose
+  for turn in @turns { position = position * 5 + turn.move + 2 }
+  random.stream(@seed, position)
+}
+
+// The sides mostly go in order. A deal may lack some of the player's moves, and have others.
+fn RandomGame.choice(self, playout: Playout) -> Choice {
+  var dice = playout.dice(1)
+  depth = playout.turns.size
+  skips = Int(depth > 0 and dice.chance(0.2))
+  sure = dice.choice(if depth == 0 { @player.moves() } else { all_moves }) else panic("a move")
+  moves = all_moves.filter(move => move == sure or dice.chance(0.5))
+  Choice { side: (@player.side + depth + skips) % sides, moves }
+}
+
+pub RandomGame is Game {
+  fn deal(edit self, _view: ViewId, seed: u64) -> Game.deal {
+    if seed % 13 == 0 { return :abandoned }
+    @playouts.push(Playout { seed })
+    :dealt(u64(@playouts.size - 1))
+  }
+
+  fn turn(edit self, deal: DealId) -> Game.turn {
+    playout = @playouts[Int(deal)]
+    var dice = playout.dice(2)
+    if playout.turns.is_empty() or dice.chance(0.6) { return :to_move(@choice(playout)) }
+
+    // Each side's points have a size of their own.
+    scores = [F64(dice.below(2)), F64(dice.below(5) * 100), -F64(dice.below(9))]
+    @playouts[Int(deal)].scores = scores
+    :over(scores)
+  }
+
+  fn play(edit self, deal: DealId, move: Move) -> Game.play {
+    choice = @choice(@playouts[Int(deal)])
+    edit playout = @playouts[Int(deal)]
+    playout.turns.push(Turn { side: choice.side, listed: choice.moves, move })
+    var dice = playout.dice(3)
+    if dice.chance(0.08) { :abandoned } else { :played }
+  }
+
+  fn release(edit self, _deal: DealId) {}
+}
