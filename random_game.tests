@@ -36,9 +36,20 @@ pub data Playout { seed: u64, turns: List<Turn> = [], scores: List<F64>? = none 
 pub shared type RandomGame {
   pub readonly playouts: List<Playout> = [],
   player: Player = Player { side: 0, move: 0, others: [false; 4] },
+
+  // This stands for the real hidden cards. It shows in all that a game is free to choose: its ids,
+  // and the order and repeats of its moves.
+  secret: u64,
 }
 
-pub fn RandomGame.new() -> RandomGame { RandomGame {} }
+pub fn RandomGame.new(secret: u64 = 0) -> RandomGame { RandomGame { secret } }
+
+pub fn jumbled(moves: [Move], secret: u64) -> List<Move> {
+  var dice = random.new(secret)
+  var listed = moves + moves.filter(_ => dice.chance(0.3))
+  dice.shuffle(edit listed)
+  listed
+}
 
 // Returns the first step of the latest finished playout, which the tree is likely to know.
 pub fn RandomGame.likely_step(self) -> (Side, Move) {
@@ -69,23 +80,26 @@ pub RandomGame is Game {
   fn deal(edit self, _view: ViewId, seed: u64) -> Game.deal {
     if seed % 13 == 0 { return :abandoned }
     @playouts.push(Playout { seed })
-    :dealt(u64(@playouts.size - 1))
+    :dealt(u64(@playouts.size - 1) ^ @secret)
   }
 
   fn turn(edit self, deal: DealId) -> Game.turn {
-    playout = @playouts[Int(deal)]
+    playout = @playouts[Int(deal ^ @secret)]
     var dice = playout.dice(2)
-    if playout.turns.is_empty() or dice.chance(0.6) { return :to_move(@choice(playout)) }
+    if playout.turns.is_empty() or dice.chance(0.6) {
+      choice = @choice(playout)
+      return :to_move(Choice { ..choice, moves: jumbled(choice.moves, deal) })
+    }
 
     // Each side's points have a size of their own.
     scores = [F64(dice.below(2)), F64(dice.below(5) * 100), -F64(dice.below(9))]
-    @playouts[Int(deal)].scores = scores
+    @playouts[Int(deal ^ @secret)].scores = scores
     :over(scores)
   }
 
   fn play(edit self, deal: DealId, move: Move) -> Game.play {
-    choice = @choice(@playouts[Int(deal)])
-    edit playout = @playouts[Int(deal)]
+    choice = @choice(@playouts[Int(deal ^ @secret)])
+    edit playout = @playouts[Int(deal ^ @secret)]
     playout.turns.push(Turn { side: choice.side, listed: choice.moves, move })
     var dice = playout.dice(3)
     if dice.chance(0.08) { :abandoned } else { :played }

@@ -39,24 +39,69 @@ Move beginners_move(const Game &game, nopeek::Dice &) {
   return moves.front();
 }
 
+// Puts moves in an order, and with repeats, that depend on the real hidden cards.
+void jumble(std::vector<Move> &moves, const Game &real) {
+  nopeek::Dice dice(real.hands[1] * 3 + real.hands[2]);
+  for (auto repeats = dice.below(3); repeats > 0; repeats--) moves.push_back(moves[dice.below(moves.size())]);
+  dice.shuffle(moves);
+}
+
+// The example's View holds no hidden cards, so it's the same whatever they are. This one keeps the
+// real game, and lets it show in each way that the library says doesn't matter.
+struct CarelessView : View {
+  const Game &real;
+
+  struct Deal : Game {
+    const Game &real;
+
+    Deal(const Game &imagined, const Game &real) : Game(imagined), real(real) {}
+
+    void list_moves(std::vector<Move> &moves) const override {
+      Game::list_moves(moves);
+      jumble(moves, real);
+    }
+  };
+
+  explicit CarelessView(const Game &real) : View(real), real(real) {}
+
+  void list_moves(std::vector<Move> &moves) const override {
+    View::list_moves(moves);
+    jumble(moves, real);
+  }
+
+  std::unique_ptr<nopeek::Deal> deal(nopeek::Dice &dice) const override {
+    const auto imagined = View::deal(dice);
+    if (!imagined) return nullptr;
+    return std::make_unique<Deal>(static_cast<Game &>(*imagined), real);
+  }
+};
+
+// This one does peek, which shows that the test can tell.
+struct CheatingView : CarelessView {
+  using CarelessView::CarelessView;
+
+  std::unique_ptr<nopeek::Deal> deal(nopeek::Dice &) const override { return std::make_unique<Game>(real); }
+};
+
 // Replays a history with one tree for seat 0, and returns that seat's decision at the end.
+template <class SomeView>
 nopeek::Decision decision_after(const Hands &hands, const std::vector<Move> &history) {
   Game game(Table{}, hands);
   Tree tree(2, 99);
   for (Move move : history) {
-    if (game.table.to_play == 0) tree.search(View(game), 200);
+    if (game.table.to_play == 0) tree.search(SomeView(game), 200);
     EXPECT(is_legal(game, move));
     tree.advance(game.side(), move);
     game.play(move);
   }
 
-  return tree.search(View(game), 200);
+  return tree.search(SomeView(game), 200);
 }
 
 // At each turn the hidden cards are dealt again. Replaying the history with those also shows that
 // the example's deals agree with all that has been seen.
 void other_hidden_cards_give_the_same_move() {
-  int different_deals = 0;
+  int different_deals = 0, different_lists = 0, cheats_noticed = 0;
   for (int seed = 0; seed < 10; seed++) {
     nopeek::Dice dice(seed);
     Game game = new_game(dice);
@@ -77,8 +122,17 @@ void other_hidden_cards_give_the_same_move() {
 
         EXPECT(other[0] == real[0] && (other[0] | other[1] | other[2] | other[3]) == whole_pack);
         different_deals += other != real;
-        const auto decision = decision_after(real, history);
-        EXPECT(same_counts(decision, decision_after(other, history)));
+        std::vector<Move> really_listed, otherwise_listed;
+        CarelessView(game).list_moves(really_listed);
+        CarelessView(static_cast<Game &>(*imagined)).list_moves(otherwise_listed);
+        different_lists += really_listed != otherwise_listed;
+
+        const auto decision = decision_after<View>(real, history);
+        EXPECT(same_counts(decision, decision_after<View>(other, history)));
+        EXPECT(same_counts(decision, decision_after<CarelessView>(real, history)));
+        EXPECT(same_counts(decision, decision_after<CarelessView>(other, history)));
+        cheats_noticed += !same_counts(decision_after<CheatingView>(real, history),
+                                       decision_after<CheatingView>(other, history));
         move = decision.move;
       }
 
@@ -87,7 +141,7 @@ void other_hidden_cards_give_the_same_move() {
     }
   }
 
-  EXPECT(different_deals > 100);
+  EXPECT(different_deals > 100 && different_lists > 80 && cheats_noticed > 80);
 }
 
 // Each deal is played from both sides of the table, so an equal opponent would leave us 6.5 tricks.

@@ -1,0 +1,38 @@
+import ./game { Choice, Game, Problem }
+import ./nopeek { Decision, Searcher }
+import ./random_game { Calls, Playout, RandomGame, jumbled, settings_for }
+
+type Answer = decided(Decision) | refused(Problem) | advanced(Bool)
+
+// Makes the calls on a game with these hidden cards. Returns the answers, and all that the game was
+// asked to deal and to play.
+fn run(seed: u64, calls: Calls, secret: u64) -> (List<Answer>, List<Playout>) {
+  var searcher = Searcher.new(settings_for(seed)), answers = List<Answer>()
+  with Game = RandomGame.new(secret) {
+    for call in calls {
+      answers.push(match call {
+        :search(player, playouts) => {
+          Game.seat(player)
+          choice = Choice { side: player.side, moves: jumbled(player.moves(), secret) }
+          Answer.decided(searcher.search(secret, choice, playouts)) catch e { :refused(e) }
+        }
+        :advance(side, move) => :advanced(searcher.advance(side, move))
+        :follow_last_playout => {
+          (side, move) = Game.likely_step()
+          :advanced(searcher.advance(side, move))
+        }
+      })
+    }
+
+    (answers, Game.playouts)
+  }
+}
+
+test "hidden cards that show in ids, order and repeats change nothing" (
+  seed: u64,
+  calls: Calls,
+  real: u64,
+  other: u64,
+) {
+  expect run(seed, calls, real) == run(seed, calls, other)
+}
