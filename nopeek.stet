@@ -2,11 +2,13 @@
 import random
 import ./detours { Detours }
 import ./game { Choice, DealId, Game, Problem, ViewId }
+import ./imagined { Imagined, imagine, in_order }
 import ./policy { Scale }
 import ./tree { Move, Side, Statistics, Step, Tree }
 
 // Only a search reaches the game, so its claims cover every call that the library makes.
 claim never uses Game except [Searcher.search]
+claim never uses Game except [imagine, Imagined.turn, Imagined.play, Imagined.release]
 
 pub data Settings {
   // How many players or teams have a score of their own.
@@ -97,7 +99,8 @@ export fn Searcher.search(edit self, view: ViewId, player: Choice, playouts: Siz
 
   claim Game.turn returned :over(_) or @has_counts_of(old self)
 
-  first = checked(player, @settings.sides)
+  first = in_order(player)
+  check(first, @settings.sides)
   start = Start { side: first.side, moves: Set.of(first.moves) }
   var finished = 0
   for _ in 0..playouts {
@@ -145,19 +148,19 @@ fn Searcher.try_deal(edit self, view: ViewId, start: Start) -> Bool fails Proble
   claim if Game.play returned :abandoned { succeeds and not result }
 
   var rng = random.new(@rng.next())
-  deal = match Game.deal(view, rng.next()) {
-    :dealt(id) => id
+  var deal = match imagine(view, rng.next()) {
+    :dealt(dealt) => dealt
     :abandoned => return false
     :failed => fail :game_failed
   }
 
   // A `cleanup` wouldn't do for this, since registering one takes memory, which may have run out.
-  playout = @play_out(deal, start, edit rng) catch problem {
-    Game.release(deal)
+  playout = @play_out(edit deal, start, edit rng) catch problem {
+    deal.release()
     fail problem
   }
 
-  Game.release(deal)
+  deal.release()
   scores = playout.scores else {
     @detours.add(@tree, playout.line)
     return false
@@ -171,7 +174,7 @@ fn Searcher.try_deal(edit self, view: ViewId, start: Start) -> Bool fails Proble
 
 // Follows the tree as far as one move that's new to it, and then plays at random. This only reads
 // the searcher, so nothing has to be undone if the playout is abandoned.
-fn Searcher.play_out(self, deal: DealId, start: Start, edit rng: random.Rng) -> Playout
+fn Searcher.play_out(self, edit deal: Imagined, start: Start, edit rng: random.Rng) -> Playout
     fails Problem {
   claim if succeeds { ended_playouts() == Int(result.scores is not none) }
 
@@ -179,8 +182,8 @@ fn Searcher.play_out(self, deal: DealId, start: Start, edit rng: random.Rng) -> 
   loop {
     invariant ended_playouts() == 0
 
-    var choice = match Game.turn(deal) {
-      :to_move(offered) => checked(offered, @settings.sides)
+    var choice = match deal.turn() {
+      :to_move(offered) => offered
       :over(scores) => {
         if played == 0 { fail :deal_does_not_fit }
         if scores.size != @settings.sides or scores.any(x => not x.is_finite()) { fail :bad_scores }
@@ -189,6 +192,7 @@ fn Searcher.play_out(self, deal: DealId, start: Start, edit rng: random.Rng) -> 
       :failed => fail :game_failed
     }
 
+    check(choice, @settings.sides)
     if played == 0 {
       choice.moves.retain(move => start.moves.has(move))
       if choice.side != start.side or choice.moves.is_empty() { fail :deal_does_not_fit }
@@ -205,7 +209,7 @@ fn Searcher.play_out(self, deal: DealId, start: Start, edit rng: random.Rng) -> 
       move = choice.moves[rng.below(choice.moves.size)]
     }
 
-    match Game.play(deal, move) {
+    match deal.play(move) {
       :played => played += 1
       :abandoned => return Playout { line, scores: none }
       :failed => fail :game_failed
@@ -224,22 +228,9 @@ fn Searcher.move_to_try(self, node: tree.NodeId, choice: Choice, edit rng: rando
   policy.move_to_try(options, @scales[choice.side], @settings.exploration, edit rng)
 }
 
-// The moves are sorted so that their order, which may come from the real deal, can't sway the
-// search.
-fn checked(take choice: Choice, sides: Int) -> Choice fails Problem {
-  claim if succeeds {
-    every move in result.moves { choice.moves.has(move) }
-  }
-
-  claim if succeeds {
-    every move in choice.moves { result.moves.has(move) }
-  }
-
+fn check(choice: Choice, sides: Int) fails Problem {
   if not 0 <= choice.side < sides { fail :unknown_side }
   if choice.moves.is_empty() { fail :no_moves }
-  choice.moves.sort()
-  choice.moves.dedup()
-  choice
 }
 
 spec fn Searcher.has_counts_of(self, other: Searcher) -> Bool {
