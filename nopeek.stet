@@ -45,8 +45,18 @@ pub type Searcher {
 // Where every playout begins. The moves are a set, since each deal's are looked up in it.
 data Start { side: Side, moves: Set<Move> }
 
-// A playout's steps in the tree, and its final scores, which are none if it was abandoned.
-data Playout { line: List<Step>, scores: List<F64>? }
+// One playout, as far as it has got.
+data Playout {
+  rng: random.Rng,
+  played: Size = 0,
+
+  // Its steps in the tree, and where they lead, which is none once it has left the tree.
+  line: List<Step> = [],
+  node: tree.NodeId? = tree.root,
+
+  // These are none unless it has reached the end of the game.
+  scores: List<F64>? = none,
+}
 
 export fn Searcher.new(settings: Settings) -> Searcher fails Problem {
   sides = Size.of(settings.sides) else fail :bad_settings
@@ -107,9 +117,7 @@ export fn Searcher.search(edit self, view: ViewId, player: Choice, playouts: Siz
     if @try_deal(view, start) { finished += 1 }
   }
 
-  alternatives = @alternatives(first)
-  if alternatives[0].visits == 0 { fail :nothing_finished }
-  Decision { move: alternatives[0].move, alternatives, finished, abandoned: playouts - finished }
+  @decide(first, finished, playouts - finished)
 }
 
 // Follows a move that was really made, by any side, and keeps what was learned about the play after
@@ -130,6 +138,13 @@ export fn Searcher.advance(edit self, side: Int, move: Move) -> Bool fails Probl
 export fn Searcher.size(self) -> Size { @tree.size() }
 
 export fn explain(problem: Problem) -> Str { problem.message }
+
+fn Searcher.decide(self, player: Choice, finished: Size, abandoned: Size) -> Decision
+    fails Problem {
+  alternatives = @alternatives(player)
+  if alternatives[0].visits == 0 { fail :nothing_finished }
+  Decision { move: alternatives[0].move, alternatives, finished, abandoned }
+}
 
 // Returns what's known about each of a side's moves at the root, from best to worst.
 fn Searcher.alternatives(self, choice: Choice) -> List<Statistics> {
@@ -155,66 +170,75 @@ fn Searcher.try_deal(edit self, view: ViewId, start: Start) -> Bool fails Proble
   }
 
   // A `cleanup` wouldn't do for this, since registering one takes memory, which may have run out.
-  playout = @play_out(edit deal, start, edit rng) catch problem {
+  playout = @play_out(edit deal, start, Playout { rng }) catch problem {
     deal.release()
     fail problem
   }
 
   deal.release()
+  @learn(playout)
+  playout.scores is not none
+}
+
+// Plays a deal until it's over or abandoned. This only reads the searcher, so an abandoned playout
+// leaves nothing to undo.
+fn Searcher.play_out(self, edit deal: Imagined, start: Start, take playout: Playout) -> Playout
+    fails Problem {
+  proved require playout.scores is none
+  claim if succeeds { ended_playouts() == Int(result.scores is not none) }
+
+  loop {
+    move = match deal.turn() {
+      :to_move(choice) => @next_move(edit playout, start, choice) else return playout
+      :over(scores) => return @ended(playout, scores)
+      :failed => fail :game_failed
+    }
+
+    match deal.play(move) {
+      :played => {}
+      :abandoned => return playout
+      :failed => fail :game_failed
+    }
+  }
+}
+
+// Follows the tree as far as one move that's new to it, and then plays at random. Returns none if
+// the playout has gone on too long.
+fn Searcher.next_move(self, edit playout: Playout, start: Start, take choice: Choice) -> Move?
+    fails Problem {
+  check(choice, @settings.sides)
+  if playout.played == 0 {
+    choice.moves.retain(move => start.moves.has(move))
+    if choice.side != start.side or choice.moves.is_empty() { fail :deal_does_not_fit }
+  }
+
+  if playout.played >= @settings.max_moves { return none }
+  playout.played += 1
+  here = playout.node else return choice.moves[playout.rng.below(choice.moves.size)]
+
+  move = @move_to_try(here, choice, edit playout.rng)
+  playout.node = @tree.child(here, choice.side, move)
+  playout.line.push(Step { side: choice.side, legal: choice.moves, move })
+  move
+}
+
+fn Searcher.ended(self, take playout: Playout, take scores: List<F64>) -> Playout fails Problem {
+  if playout.played == 0 { fail :deal_does_not_fit }
+  if scores.size != @settings.sides or scores.any(x => not x.is_finite()) { fail :bad_scores }
+  playout.scores = scores
+  playout
+}
+
+// Counts a finished playout, or steers around one that was abandoned.
+fn Searcher.learn(edit self, playout: Playout) {
   scores = playout.scores else {
     @detours.add(@tree, playout.line)
-    return false
+    return
   }
 
   @detours.clear()
   @tree.record(playout.line, scores)
   for side, score in scores { @scales[side].include(score) }
-  true
-}
-
-// Follows the tree as far as one move that's new to it, and then plays at random. This only reads
-// the searcher, so nothing has to be undone if the playout is abandoned.
-fn Searcher.play_out(self, edit deal: Imagined, start: Start, edit rng: random.Rng) -> Playout
-    fails Problem {
-  claim if succeeds { ended_playouts() == Int(result.scores is not none) }
-
-  var line = List<Step>(), node: tree.NodeId? = tree.root, played = 0
-  loop {
-    invariant ended_playouts() == 0
-
-    var choice = match deal.turn() {
-      :to_move(offered) => offered
-      :over(scores) => {
-        if played == 0 { fail :deal_does_not_fit }
-        if scores.size != @settings.sides or scores.any(x => not x.is_finite()) { fail :bad_scores }
-        return Playout { line, scores }
-      }
-      :failed => fail :game_failed
-    }
-
-    check(choice, @settings.sides)
-    if played == 0 {
-      choice.moves.retain(move => start.moves.has(move))
-      if choice.side != start.side or choice.moves.is_empty() { fail :deal_does_not_fit }
-    }
-
-    if played >= @settings.max_moves { return Playout { line, scores: none } }
-
-    var move = 0
-    if node is some(here) {
-      move = @move_to_try(here, choice, edit rng)
-      node = @tree.child(here, choice.side, move)
-      line.push(Step { side: choice.side, legal: choice.moves, move })
-    } else {
-      move = choice.moves[rng.below(choice.moves.size)]
-    }
-
-    match deal.play(move) {
-      :played => played += 1
-      :abandoned => return Playout { line, scores: none }
-      :failed => fail :game_failed
-    }
-  }
 }
 
 fn Searcher.move_to_try(self, node: tree.NodeId, choice: Choice, edit rng: random.Rng) -> Move {
