@@ -3,20 +3,41 @@
 import ./game { Choice, DealId, Game, ViewId }
 import ./tree { Move }
 
+// All that a deal which doesn't peek can answer from: its seed, and the moves played in it.
+pub spec data Position { seed: u64, moves: [Move] }
+
+pub spec fn Position.after_move(self, move: Move) -> Position {
+  Position { seed: @seed, moves: @moves + [move] }
+}
+
 // A deal that hasn't been released.
-pub unique type Imagined { id: DealId }
+pub unique type Imagined { id: DealId, pub readonly position: ProofOnly<Position> }
 
 pub type Dealing = dealt(Imagined) | abandoned | failed
 
 pub fn imagine(view: ViewId, seed: u64) -> Dealing {
+  claim if result is :dealt(deal) {
+    deal.position == Position { seed, moves: [] } and Game.deal(view, seed) returned :dealt(deal.id)
+  }
+
   match Game.deal(view, seed) {
-    :dealt(id) => :dealt(Imagined { id })
+    :dealt(id) => :dealt(Imagined { id, position: proof_only(Position { seed, moves: [] }) })
     :abandoned => :abandoned
     :failed => :failed
   }
 }
 
 pub fn Imagined.turn(self) -> Game.turn {
+  // This is the game's own answer for this deal, with nothing changed but the order of its moves.
+  claim Game.turn.calls.size == 1
+  claim any Game.turn(asked) returned answer {
+    asked == @id
+      and identical(
+        result,
+        if answer is :to_move(choice) { :to_move(in_order(choice)) } else { answer },
+      )
+  }
+
   match Game.turn(@id) {
     :to_move(choice) => :to_move(in_order(choice))
     :over(scores) => :over(scores)
@@ -24,7 +45,17 @@ pub fn Imagined.turn(self) -> Game.turn {
   }
 }
 
-pub fn Imagined.play(edit self, move: Move) -> Game.play { Game.play(@id, move) }
+pub fn Imagined.play(edit self, move: Move) -> Game.play {
+  claim Game.play.calls.size == 1
+  claim any Game.play(asked, made) returned answer {
+    asked == @id and made == move and answer == result
+  }
+
+  claim @id == old @id and @position == (old @position).after_move(move)
+
+  @position = proof_only(@position.after_move(move))
+  Game.play(@id, move)
+}
 
 pub fn Imagined.release(take self) { Game.release(@id) }
 

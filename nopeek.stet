@@ -1,8 +1,10 @@
 // Chooses moves in games with hidden cards, by Monte Carlo tree search over imagined deals.
+part blind
+
 import random
 import ./detours { Detours }
 import ./game { Choice, DealId, Game, Problem, ViewId }
-import ./imagined { Imagined, imagine, in_order }
+import ./imagined { Imagined, Position, imagine, in_order }
 import ./policy { Scale }
 import ./tree { Move, Side, Statistics, Step, Tree }
 
@@ -45,6 +47,11 @@ pub type Searcher {
 // Where every playout begins. The moves are a set, since each deal's are looked up in it.
 data Start { side: Side, moves: Set<Move> }
 
+fn Start.new(player: Choice, sides: Int) -> Start fails Problem {
+  check(player, sides)
+  Start { side: player.side, moves: Set.of(player.moves) }
+}
+
 // One playout, as far as it has got.
 data Playout {
   rng: random.Rng,
@@ -58,7 +65,7 @@ data Playout {
   scores: List<F64>? = none,
 }
 
-export fn Searcher.new(settings: Settings) -> Searcher fails Problem {
+export fn Searcher.new(settings: Settings) -> Searcher fails Problem uses nothing {
   sides = Size.of(settings.sides) else fail :bad_settings
   if sides < 1 or settings.max_moves < 1 { fail :bad_settings }
   if not (settings.exploration.is_finite() and settings.exploration > 0.0) { fail :bad_settings }
@@ -77,6 +84,21 @@ export fn Searcher.new(settings: Settings) -> Searcher fails Problem {
 // fails, the playouts that had finished stay in the tree.
 export fn Searcher.search(edit self, view: ViewId, player: Choice, playouts: Size) -> Decision
     fails Problem uses Game {
+  // No peeking. Two searches from the same searcher, whose games follow the same script, give the
+  // same decision or problem, and leave the same searcher. Their views, their deals' ids, and the
+  // order and repeats of any moves may all differ.
+  claim every script: Script {
+    if game_follows(script) {
+      (old self).blind_search(script, in_order(player), playouts) is some(blind)
+        and identical(blind.searcher, self)
+        and (if succeeds { blind.outcome is :gave(same) and identical(same, result) })
+        and if fails problem { blind.outcome is :failed(same) and same == problem }
+    }
+  }
+
+  // The view isn't changed on its way back to the game.
+  claim before Game.deal(asked, _) { asked == view }
+
   // A move is only played if the deal has just listed it, with no other move played since.
   claim before Game.play(deal, move) {
     last Game.turn(deal) returned :to_move(choice) and choice.moves.has(move)
@@ -110,10 +132,21 @@ export fn Searcher.search(edit self, view: ViewId, player: Choice, playouts: Siz
   claim Game.turn returned :over(_) or @has_counts_of(old self)
 
   first = in_order(player)
-  check(first, @settings.sides)
-  start = Start { side: first.side, moves: Set.of(first.moves) }
+  start = Start.new(first, @settings.sides)
   var finished = 0
-  for _ in 0..playouts {
+  for done in 0..playouts {
+    invariant 0 <= finished <= done
+    invariant live_deals() == 0 and Game.deal.calls.size == done and ended_playouts() == finished
+    invariant finished > 0 or @has_counts_of(old self)
+    invariant every script: Script {
+      if game_follows(script) {
+        identical(
+          @blind_rest(script, first, start, playouts, done, finished),
+          (old self).blind_search(script, first, playouts),
+        )
+      }
+    }
+
     if @try_deal(view, start) { finished += 1 }
   }
 
@@ -122,7 +155,7 @@ export fn Searcher.search(edit self, view: ViewId, player: Choice, playouts: Siz
 
 // Follows a move that was really made, by any side, and keeps what was learned about the play after
 // it. Returns false if the move was new to the tree, which then starts again.
-export fn Searcher.advance(edit self, side: Int, move: Move) -> Bool fails Problem {
+export fn Searcher.advance(edit self, side: Int, move: Move) -> Bool fails Problem uses nothing {
   claim fails == not 0 <= side < (old @settings).sides
   claim if fails { identical(self, old self) }
 
@@ -162,15 +195,24 @@ fn Searcher.try_deal(edit self, view: ViewId, start: Start) -> Bool fails Proble
   claim if succeeds { ended_playouts() == Int(result) }
   claim if Game.play returned :abandoned { succeeds and not result }
 
-  var rng = random.new(@rng.next())
-  var deal = match imagine(view, rng.next()) {
+  claim every script: Script {
+    if game_follows(script) {
+      (old self).blind_deal(script, start) is some(blind)
+        and identical(blind.searcher, self)
+        and (if succeeds { blind.outcome is :gave(same) and same == result })
+        and if fails problem { blind.outcome is :failed(same) and same == problem }
+    }
+  }
+
+  (seed, fresh) = @draw()
+  var deal = match imagine(view, seed) {
     :dealt(dealt) => dealt
     :abandoned => return false
     :failed => fail :game_failed
   }
 
   // A `cleanup` wouldn't do for this, since registering one takes memory, which may have run out.
-  playout = @play_out(edit deal, start, Playout { rng }) catch problem {
+  playout = @play_out(edit deal, start, fresh) catch problem {
     deal.release()
     fail problem
   }
@@ -180,14 +222,38 @@ fn Searcher.try_deal(edit self, view: ViewId, start: Start) -> Bool fails Proble
   playout.scores is not none
 }
 
+// Returns a seed for the next deal, and a playout with random numbers of its own.
+fn Searcher.draw(edit self) -> (u64, Playout) {
+  var rng = random.new(@rng.next())
+  seed = rng.next()
+  (seed, Playout { rng })
+}
+
 // Plays a deal until it's over or abandoned. This only reads the searcher, so an abandoned playout
 // leaves nothing to undo.
 fn Searcher.play_out(self, edit deal: Imagined, start: Start, take playout: Playout) -> Playout
     fails Problem {
   proved require playout.scores is none
   claim if succeeds { ended_playouts() == Int(result.scores is not none) }
+  claim every script: Script {
+    if game_follows(script) {
+      @blind_playout(script, old deal.position, start, playout) is some(blind)
+        and (if succeeds { blind is :gave(same) and identical(same, result) })
+        and if fails problem { blind is :failed(same) and same == problem }
+    }
+  }
 
   loop {
+    invariant playout.scores is none and ended_playouts() == 0
+    invariant every script: Script {
+      if game_follows(script) {
+        identical(
+          @blind_playout(script, deal.position, start, playout),
+          @blind_playout(script, old deal.position, start, old playout),
+        )
+      }
+    }
+
     move = match deal.turn() {
       :to_move(choice) => @next_move(edit playout, start, choice) else return playout
       :over(scores) => return @ended(playout, scores)

@@ -1,0 +1,157 @@
+// What the proof of no peeking needs. `Searcher.search` claims to end as `blind_search` does, which
+// is never given the view, an id, or the order of any moves. That calls the search's own deciding
+// functions, so it shows what a move can depend on, and says nothing about how good the move is.
+part of nopeek
+
+spec type DealAnswer = dealt | abandoned | failed
+
+// What a game answers for one view. Any game that doesn't peek has a script, which is the same
+// whatever the real hidden cards are. An answer that's left out is `failed`.
+spec data Script {
+  deals: SpecMap<u64, DealAnswer>,
+  turns: SpecMap<Position, Game.turn>,
+  plays: SpecMap<Position, Game.play>,
+}
+
+spec fn Script.deal(self, seed: u64) -> DealAnswer { @deals.get(seed) else :failed }
+spec fn Script.turn(self, position: Position) -> Game.turn { @turns.get(position) else :failed }
+spec fn Script.play(self, position: Position) -> Game.play { @plays.get(position) else :failed }
+
+spec fn without_id(answer: Game.deal) -> DealAnswer {
+  match answer {
+    :dealt(_) => :dealt
+    :abandoned => :abandoned
+    :failed => :failed
+  }
+}
+
+// Each answer so far is the script's. This leaves the game free to choose any ids, and to list its
+// moves in any order.
+spec fn game_follows(script: Script) -> Bool {
+  (every Game.deal(_, seed) returned answer { without_id(answer) == script.deal(seed) })
+    and (every Imagined.turn(deal) returned answer {
+      identical(answer, script.turn(deal.position))
+    })
+    and every Imagined.play(deal, _) returned answer { answer == script.play(deal.position) }
+}
+
+type Outcome<T> = gave(T) | failed(Problem)
+
+// The searcher that a call leaves, and how that call ends.
+spec data Run<T> { searcher: Searcher, outcome: Outcome<T> }
+
+// Each of these is none if the search would panic.
+spec fn Searcher.blind_search(
+  self,
+  script: Script,
+  player: Choice,
+  playouts: Size,
+) -> Run<Decision>? {
+  match try start_for(player, @settings.sides) {
+    :gave(start) => @blind_rest(script, player, start, playouts, 0, 0)
+    :failed(problem) => Run { searcher: self, outcome: :failed(problem) }
+  }
+}
+
+spec fn Searcher.blind_rest(
+  self,
+  script: Script,
+  player: Choice,
+  start: Start,
+  playouts: Size,
+  done: Size,
+  finished: Size,
+) -> Run<Decision>? {
+  require finished <= done <= playouts
+  decreases playouts - done
+
+  if done == playouts {
+    return Run { searcher: self, outcome: try @decided(player, finished, playouts - finished) }
+  }
+
+  run = try @blind_deal(script, start)
+  match run.outcome {
+    :gave(counted) =>
+      run.searcher.blind_rest(script, player, start, playouts, done + 1, finished + Int(counted))
+    :failed(problem) => Run { searcher: run.searcher, outcome: :failed(problem) }
+  }
+}
+
+spec fn Searcher.blind_deal(self, script: Script, start: Start) -> Run<Bool>? {
+  opaque
+
+  (searcher, seed, fresh) = try @after_draw()
+  match script.deal(seed) {
+    :dealt => match try searcher.blind_playout(script, Position { seed, moves: [] }, start, fresh) {
+      :gave(playout) => Run {
+        searcher: try searcher.after_learning(playout),
+        outcome: :gave(playout.scores is not none),
+      }
+      :failed(problem) => Run { searcher, outcome: :failed(problem) }
+    }
+    :abandoned => Run { searcher, outcome: :gave(false) }
+    :failed => Run { searcher, outcome: :failed(:game_failed) }
+  }
+}
+
+spec fn Searcher.blind_playout(
+  self,
+  script: Script,
+  position: Position,
+  start: Start,
+  playout: Playout,
+) -> Outcome<Playout>? {
+  decreases @settings.max_moves - playout.played
+
+  match script.turn(position) {
+    :to_move(choice) => match try @after_choosing(playout, start, choice) {
+      :gave((next, some(move))) => match script.play(position.after_move(move)) {
+        :played => @blind_playout(script, position.after_move(move), start, next)
+        :abandoned => :gave(next)
+        :failed => :failed(:game_failed)
+      }
+      :gave((next, none)) => :gave(next)
+      :failed(problem) => :failed(problem)
+    }
+    :over(scores) => @after_ending(playout, scores)
+    :failed => :failed(:game_failed)
+  }
+}
+
+// A spec function can't call code that edits a value or may panic, so these do that for it, on a
+// copy. To a proof, their result is none if the code panics.
+
+fn start_for(player: Choice, sides: Int) -> Outcome<Start>? {
+  start = Start.new(player, sides) catch problem { return :failed(problem) }
+  :gave(start)
+}
+
+fn Searcher.decided(self, player: Choice, finished: Size, abandoned: Size) -> Outcome<Decision>? {
+  decision = @decide(player, finished, abandoned) catch problem { return :failed(problem) }
+  :gave(decision)
+}
+
+fn Searcher.after_draw(take self) -> (Searcher, u64, Playout)? {
+  (seed, playout) = @draw()
+  (self, seed, playout)
+}
+
+fn Searcher.after_choosing(
+  self,
+  take playout: Playout,
+  start: Start,
+  choice: Choice,
+) -> Outcome<(Playout, Move?)>? {
+  move = @next_move(edit playout, start, choice) catch problem { return :failed(problem) }
+  :gave((playout, move))
+}
+
+fn Searcher.after_ending(self, playout: Playout, scores: List<F64>) -> Outcome<Playout>? {
+  ended = @ended(playout, scores) catch problem { return :failed(problem) }
+  :gave(ended)
+}
+
+fn Searcher.after_learning(take self, playout: Playout) -> Searcher? {
+  @learn(playout)
+  self
+}
