@@ -272,6 +272,18 @@ fn Searcher.play_out(self, edit deal: Imagined, start: Start, take playout: Play
 // the playout has gone on too long.
 fn Searcher.next_move(self, edit playout: Playout, start: Start, take choice: Choice) -> Move?
     fails Problem {
+  // A step in the tree notes just the moves that this deal listed. At the root, the player has to
+  // have them too.
+  claim if succeeds and result is some(move) and (old playout).node is not none {
+    playout.line.last() is some(step)
+      and playout.line == (old playout).line + [step]
+      and (step.side, step.move) == (choice.side, move)
+      and every other: Move {
+        step.legal.has(other)
+          == (choice.moves.has(other) and ((old playout).played > 0 or start.moves.has(other)))
+      }
+  }
+
   check(choice, @settings.sides)
   if playout.played == 0 {
     choice.moves.retain(move => start.moves.has(move))
