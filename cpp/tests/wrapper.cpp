@@ -85,6 +85,29 @@ struct March : nopeek::View, nopeek::Deal {
   }
 };
 
+// Three sides each pick the lowest or the highest code that there is. One that picks the code that it
+// wants gets its own prize, which a float couldn't hold.
+struct Extremes : nopeek::View, nopeek::Deal {
+  static constexpr Move wanted[] = {INT64_MAX, INT64_MIN, INT64_MAX};
+  static constexpr double prizes[] = {0.1, 0.2, 1e300};
+  std::vector<Move> played;
+
+  bool is_over() const override { return played.size() == 3; }
+  int side() const override { return int(played.size()); }
+  void list_moves(std::vector<Move> &moves) const override { moves = {INT64_MIN, INT64_MAX}; }
+  double score(int side) const override { return played[side] == wanted[side] ? prizes[side] : 0; }
+
+  bool play(Move move) override {
+    EXPECT(move == INT64_MIN || move == INT64_MAX);
+    played.push_back(move);
+    return true;
+  }
+
+  std::unique_ptr<nopeek::Deal> deal(nopeek::Dice &) const override {
+    return std::make_unique<Extremes>(*this);
+  }
+};
+
 template <class Call>
 bool fails_with(Problem problem, Call call) {
   try {
@@ -105,6 +128,25 @@ void a_search_reports_each_alternative() {
   EXPECT(best.move == 1 && std::abs(best.mean_score - 8) < 0.5 && best.available >= 1999);
   EXPECT(other.move == 2 && other.mean_score == 5 && best.visits + other.visits == 2000);
   EXPECT(best.visits > other.visits && view.dealt == 2000 && view.released == 2000);
+}
+
+void a_move_is_available_from_its_first_visit() {
+  const auto options = Tree(2, 7).search(Gamble(), 2).alternatives;
+  EXPECT(options[0].visits == 1 && options[1].visits == 1);
+  EXPECT(std::set{options[0].available, options[1].available} == std::set<std::int64_t>{1, 2});
+}
+
+void codes_sides_and_scores_pass_through_unchanged() {
+  Extremes game;
+  Tree tree(3, 7);
+  for (int side = 0; side < 3; side++) {
+    const auto decision = tree.search(game, 200);
+    const auto best = decision.alternatives[0];
+    EXPECT(decision.move == Extremes::wanted[side] && best.move == decision.move);
+    EXPECT(best.mean_score == Extremes::prizes[side]);
+    EXPECT(tree.advance(side, decision.move));
+    game.play(decision.move);
+  }
 }
 
 std::vector<std::uint64_t> rolls_for(std::uint64_t seed) {
@@ -285,6 +327,8 @@ void dice_repeat_and_reach_every_order() {
 int main() {
   nopeek_use_allocator(&scarce_memory);
   a_search_reports_each_alternative();
+  a_move_is_available_from_its_first_visit();
+  codes_sides_and_scores_pass_through_unchanged();
   every_bit_of_the_seed_changes_the_deals();
   a_seed_gives_the_same_deals_in_every_run();
   a_playout_may_have_10000_moves_unless_that_is_set();
