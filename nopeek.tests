@@ -167,6 +167,7 @@ test "a game's mistake is reported, and its deal is released" {
     ("a2 = 0 0", Problem.deal_does_not_fit),
     ("= 0 0", Problem.deal_does_not_fit),
     ("a1 = 0", Problem.bad_scores),
+    ("a1 = 0 0 0", Problem.bad_scores),
     ("a1 = 0 infinite", Problem.bad_scores),
     ("a1 b1 = !", Problem.game_failed),
   )
@@ -189,6 +190,15 @@ test "a failed or empty answer ends the search" with Game = mixed_game() {
   Game.deal.answer_next(:failed)
   expect decide([1]) fails :game_failed
   expect Game.live.is_empty()
+}
+
+test "an unknown side is refused, from the view or from a deal" with Game = fake(["a1 = 0 0"]) {
+  var searcher = Searcher.new(usual)
+  stranger = Choice { side: each(Int.min_value(), -1, 2, Int.max_value()), moves: [1] }
+  expect searcher.search(0, stranger, 1) fails :unknown_side
+  Game.turn.answer_next(:to_move(stranger))
+  expect searcher.think([1]) fails :unknown_side
+  expect Game.dealt == 1 and Game.live.is_empty()
 }
 
 test "bad settings are refused" {
@@ -252,6 +262,20 @@ test "past the tree, any legal move may be played" with Game = fake(["a1 b1 = 1 
   }
 
   expect scores == Set.of([1, 2])
+}
+
+test "past the tree, each legal move is about as likely as the others"
+    with Game = fake(["a1 b1 = 0 0, a1 b2 = 0 0, a1 b3 = 0 0, a1 b4 = 0 0, a1 b5 = 0 0"]) {
+  var replies = Map<Move, Int>()
+  for seed in 0..500 {
+    var searcher = Searcher.new(Settings { ..usual, seed: u64(seed) })
+    _ = searcher.think([1], 1)
+    reply = Game.play.calls.last() else panic("a move")
+    replies.increment(reply.args.move)
+  }
+
+  // Each is played 100 times, give or take 9.
+  expect replies.size == 5 and replies.all((_, count) => 70 <= count <= 130)
 }
 
 test "the size of one side's points changes nothing" {
