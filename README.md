@@ -49,20 +49,23 @@ game.play(decision.move);
 In whist, a playout from the first trick takes about 6 µs, and adds about 120 bytes to the tree. With 500 playouts a move, it takes 8.6 of the 13 tricks from random players, and 6.9 from ones that win each trick as cheaply as they can. As in any search of this kind, it doesn't bluff or read anything into others' choices, unless your deals do.
 
 ## What's proved
-These hold for the Stet code, whatever your game answers.
+These hold for the Stet code, and stop at its C interface. It isn't proved that a call returns: indexes and counters inside the library are checked as it runs, and memory can run out.
+- **No peeking.** Suppose that whether your game finds a deal, and all that the deal answers, depend only on what the player knows, the deal's seed and the moves played in it. Then the same tree, side, moves and number of playouts give the same move and statistics, or the same error, and leave the same tree, so this carries on from turn to turn. A tree here includes its seed and settings. It holds even if the real hidden cards decide the order and repeats of any list of moves, or the ids of the view and its deals. That your game doesn't peek is up to you.
 - A move is only played in a deal that has just listed it as legal.
 - There's one deal at a time, and it isn't used after its release. When a search returns, with a move or an error, each of its deals has been released exactly once.
 - A playout that's abandoned or fails leaves the tree and its counts exactly as they were.
 - If a search gives a move, it's one of the view's moves, and the alternatives have all of those and no others. The search asked for as many deals as you gave it playouts, and `finished` is the number that reached the end of the game.
+- Each step of a playout in the tree notes as legal just the moves that its deal listed, less any that the view lacks at the first step. Counting a step leaves every other move's statistics alone. That the right steps are counted at the right nodes is only tested.
+- `advance` keeps the settings, the scales of scores and the random numbers. It refuses just an unknown side, and then changes nothing.
 
-The compiler also checks that a search reaches nothing but your game, so it has no clock or randomness of its own beyond the seed.
+The compiler also checks that a search reaches nothing but your game, and that making or advancing a tree reaches nothing at all. So the library has no clock or randomness of its own beyond the seed.
 
 ## What's only tested
 - That a search gives a move at all when the game is sound, and how good the move is.
-- What a finished playout adds to the counts, including availability, and what `advance` keeps. Both are compared with a plain model.
-- That other hidden cards give the same move and statistics, over whole games of whist with a reused tree.
-- All of the C++ wrapper: exceptions, threads, and releasing the live deal when memory runs out.
+- Which moves a search tries, what a finished playout adds to the counts, including availability, how the alternatives are ranked, and which lines `advance` keeps. Whole searches are compared with a plain model, on games with random rules.
+- All of the C++ wrapper: that it passes on seeds, settings, moves and scores unchanged, its defaults, and that it destroys each deal before it asks for the next. So are exceptions, threads, a search inside another, and releasing the live deal when memory runs out.
+- That other hidden cards give the same move and statistics through the wrapper, over whole games of whist with a reused tree. One of that test's views lets the real cards decide the order and repeats of its moves, and one that really peeks shows that the test can tell.
 
-Settings, sides and scores are checked on every call, and so is that each deal begins with the view's side and one of its moves. Nothing can check that your deals agree with what the player knows. Indexes and counters inside the library are checked as it runs.
+Settings, sides and scores are checked on every call, and so is that each deal begins with the view's side and one of its moves. Nothing can check that your deals agree with what the player knows.
 
-test/hosts.sh builds the library and runs the C++ tests in cpp/tests/. The Stet tests are in the .tests files.
+test/hosts.sh builds the library and runs the C++ tests in cpp/tests/. The Stet tests are in the .tests files. The claim of no peeking is on `Searcher.search`, and blind.stet defines its terms.
