@@ -254,6 +254,13 @@ test "a search goes on after every move has been abandoned"
   expect decide([1, 2]).finished >= 40
 }
 
+test "abandoned playouts don't make the opponent look careless"
+    with Game =
+      fake(["a1 b1 = 0 10, a1 b2 = 10 0, a2 b1 = 2 8", "a1 b1 = ?, a1 b2 = ?, a2 b1 = ?"]) {
+  var searcher = Searcher.new(usual)
+  expect searcher.think([1, 2], 2000).move == 2
+}
+
 test "past the tree, any legal move may be played" with Game = fake(["a1 b1 = 1 0, a1 b2 = 2 0"]) {
   var scores = Set<Int>()
   for seed in 0..20 {
