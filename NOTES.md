@@ -19,6 +19,6 @@
 - At the player's own turn, only moves that both the view and the deal list are tried. A deal that has none of them, is already over or has another side to move ends the search with `deal_does_not_fit`.
 - If none of the view's moves has a finished playout, in this search or a kept one, the search fails with `nothing_finished`, even if there's only one move. A search of 0 playouts just reads the tree.
 - A move that's forced still gets all of its playouts, which grow the tree for later turns.
-- After an abandoned playout, the search steers around that line until a playout finishes.
+- After an abandoned playout, the search steers around that line until a playout finishes. It only avoids a move that has been abandoned more times in a row than it has ever finished, so abandoning playouts now and then doesn't make any side look careless.
 - Each search goes on with the tree's random numbers, so a second search at the same turn imagines new deals and may change the move.
 - `max_moves` is 10,000 unless the caller sets it.

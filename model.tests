@@ -8,7 +8,13 @@ import ./tree { Move, Side, Statistics }
 with Game = RandomGame.new()
 
 type Path = List<(Side, Move)>
-data Counts { visits: Size = 0, available: Size = 0, total: F64 = 0.0 }
+
+data Counts {
+  visits: Size = 0,
+  available: Size = 0,
+  total: F64 = 0.0,
+  abandoned_in_a_row: Size = 0,
+}
 
 type Model {
   exploration: F64,
@@ -53,8 +59,7 @@ fn Model.learn(edit self, playout: Playout, players_moves: [Move]) {
   }
 
   scores = playout.scores else {
-    while not path.is_empty() and @avoided.has(path) { _ = path.pop() }
-    if path.is_empty() { @avoided.clear() } else { @avoided.add(path) }
+    @abandon(path)
     return
   }
 
@@ -64,10 +69,21 @@ fn Model.learn(edit self, playout: Playout, players_moves: [Move]) {
     edit made = @counts.get_or_insert(before + [(turn.side, turn.move)], Counts {})
     made.visits += 1
     made.total += scores[turn.side]
+    made.abandoned_in_a_row = 0
     for move in turn.listed {
       if edit @counts.get(before + [(turn.side, move)]) is some(counts) { counts.available += 1 }
     }
   }
+}
+
+fn Model.abandon(edit self, take path: Path) {
+  for size in 1..=path.size {
+    if edit @counts.get(path[..size]) is some(counts) { counts.abandoned_in_a_row += 1 }
+  }
+
+  while not path.is_empty() and @avoided.has(path) { _ = path.pop() }
+  if @counts.get(path) is some(counts) and counts.abandoned_in_a_row <= counts.visits { return }
+  if path.is_empty() { @avoided.clear() } else { @avoided.add(path) }
 }
 
 fn Model.advance(edit self, step: (Side, Move)) -> Bool {

@@ -163,7 +163,7 @@ export fn Searcher.advance(edit self, side: Int, move: Move) -> Bool fails Probl
   claim identical(self, Searcher { ..old self, tree: @tree, detours: @detours })
 
   if not 0 <= side < @settings.sides { fail :unknown_side }
-  @detours.clear()  // They name nodes, which are about to be renumbered.
+  @detours = Detours.new()  // They name nodes, which are about to be renumbered.
   @tree.advance(side, move)
 }
 
@@ -310,11 +310,11 @@ fn Searcher.ended(self, take playout: Playout, take scores: List<F64>) -> Playou
 // Counts a finished playout, or steers around one that was abandoned.
 fn Searcher.learn(edit self, playout: Playout) {
   scores = playout.scores else {
-    @detours.add(@tree, playout.line)
+    @detours.note_abandoned(@tree, playout.line)
     return
   }
 
-  @detours.clear()
+  @detours.note_finished(@tree, playout.line)
   @tree.record(playout.line, scores)
   for side, score in scores { @scales[side].include(score) }
 }

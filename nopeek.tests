@@ -244,6 +244,14 @@ test "moves that are always abandoned don't stall the search" {
   }
 }
 
+test "a reply that stops finishing is steered around, once it has had as many chances as visits" {
+  var searcher = Searcher.new(usual)
+  with Game = fake(["a1 b1 = 0 9, a1 b2 = 9 0"]) { _ = searcher.think([1], 100) }
+
+  // Fewer than 100 playouts go on those chances, and then every other one finishes.
+  with Game = fake(["a1 b1 = ?, a1 b2 = 9 0"]) { expect searcher.think([1], 300).finished >= 100 }
+}
+
 test "a search goes on after every move has been abandoned"
     with Game = fake([
       "a1 = ?, a2 = ?",
