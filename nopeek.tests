@@ -332,6 +332,17 @@ test "advancing keeps the scales, whether or not the tree knew the move" {
   expect searcher.best_for_b() == 2
 }
 
+test "a stake that was turned down doesn't spoil the next turn" {
+  var searcher = Searcher.new(usual)
+  with Game = fake(["a8 = 5 5, a9 = -500 500"]) { _ = searcher.think([8, 9], 2) }
+  _ = searcher.advance(0, each(8, 7))
+
+  with Game = fake(["a1 b1 = 10 0, a1 b2 = 0 10, a2 = 3 7"]) {
+    expect decide([1, 2]).move == 2
+    expect searcher.think([1, 2], 3000).move == 2
+  }
+}
+
 test "an exact tie goes to the lower code" with Game = fake(["a-4 = 1 0, a2 = 1 0, a7 = 1 0"]) {
   decision = decide(each([-4, 2, 7, 8, 9], [9, 8, 7, 2, -4], [2, 9, -4, 8, 7]))
   expect decision.alternatives.map(option => (option.move, option.visits))
