@@ -162,6 +162,13 @@ export fn Searcher.advance(edit self, side: Int, move: Move) -> Bool fails Probl
   // The settings, the scales and the random numbers are kept.
   claim identical(self, Searcher { ..old self, tree: @tree, detours: @detours })
 
+  // A tree that starts again has forgotten all that it had learned.
+  claim if succeeds and not result {
+    identical(@tree, Tree.new())
+      and identical(@detours, Detours.new())
+      and every scale in @scales { identical(scale, Scale.new()) }
+  }
+
   if not 0 <= side < @settings.sides { fail :unknown_side }
   @detours = Detours.new()  // They name nodes, which are about to be renumbered.
   @tree.advance(side, move)

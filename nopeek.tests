@@ -343,6 +343,35 @@ test "a stake that was turned down doesn't spoil the next turn" {
   }
 }
 
+// A playout that sides a and b began with these moves, in turn. It has no scores if it was
+// abandoned.
+type Bit = Int where 0 <= it <= 1
+type Bits = List<Bit> where 1 <= it.size <= 3
+data Lesson { moves: Bits, scores: [i8; 2]? }
+
+fn taught(lessons: [Lesson]) -> Searcher {
+  var searcher = Searcher.new(usual)
+  for lesson in lessons {
+    line = List.filled_by(lesson.moves.size, at => {
+      Step { side: at % 2, legal: [0, 1], move: lesson.moves[at] }
+    })
+
+    scores = lesson.scores.map(both => both.map(score => F64(score)))
+    searcher.learn(Playout { rng: random.new(0), line, scores })
+  }
+
+  searcher
+}
+
+test "advancing leaves no trace of playouts that began with another move" (
+  lessons: List<Lesson>,
+  move: Bit,
+) {
+  var all = taught(lessons), kept = taught(lessons.filter(lesson => lesson.moves[0] == move))
+  expect all.advance(0, move) == kept.advance(0, move)
+  expect (all.tree, all.scales, all.detours) == (kept.tree, kept.scales, kept.detours)
+}
+
 test "an exact tie goes to the lower code" with Game = fake(["a-4 = 1 0, a2 = 1 0, a7 = 1 0"]) {
   decision = decide(each([-4, 2, 7, 8, 9], [9, 8, 7, 2, -4], [2, 9, -4, 8, 7]))
   expect decision.alternatives.map(option => (option.move, option.visits))

@@ -68,6 +68,8 @@ pub fn Tree.record(edit self, line: [Step], scores: [F64]) {
 // Makes the node after this move the root, and drops every other line. If no finished playout began
 // with the move, this empties the tree and returns false.
 pub fn Tree.advance(edit self, side: Side, move: Move) -> Bool {
+  claim result or identical(self, Tree.new())
+
   new_root = @child(root, side, move) else {
     self = Tree.new()
     return false
