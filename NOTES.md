@@ -15,7 +15,7 @@
 
 ## Other rules that a user would notice
 - The recommended move has the best mean score after a deduction for having few visits. It isn't always the most visited, since in a reused tree that would favor moves that earlier deals happened to allow. An exact tie goes to the lower code.
-- Each side's scores are scaled by the lowest and highest that it has had in any finished playout. `advance` keeps that scale.
+- Each side's scores are scaled by the lowest and highest that it has had in a finished playout. `advance` starts that scale again from the scores that were counted for the moves that it keeps, so a stake that's no longer in play doesn't affect later turns.
 - At the player's own turn, only moves that both the view and the deal list are tried. A deal that has none of them, is already over or has another side to move ends the search with `deal_does_not_fit`.
 - If none of the view's moves has a finished playout, in this search or a kept one, the search fails with `nothing_finished`, even if there's only one move. A search of 0 playouts just reads the tree.
 - A move that's forced still gets all of its playouts, which grow the tree for later turns.

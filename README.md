@@ -46,7 +46,7 @@ game.play(decision.move);
 - **The budget is playouts and not time,** so that a seed repeats. To stay within a frame, call `search` several times with a few each.
 - **An exception from your game** comes out of `search`, and the tree is still usable.
 
-In whist, a playout from the first trick takes about 6 µs, and adds about 120 bytes to the tree. With 500 playouts a move, it takes 8.6 of the 13 tricks from random players, and 6.9 from ones that win each trick as cheaply as they can. As in any search of this kind, it doesn't bluff or read anything into others' choices, unless your deals do.
+In whist, a playout from the first trick takes about 6 µs, and adds about 140 bytes to the tree. With 500 playouts a move, it takes 8.5 of the 13 tricks from random players, and 7.0 from ones that win each trick as cheaply as they can. As in any search of this kind, it doesn't bluff or read anything into others' choices, unless your deals do.
 
 ## What's proved
 These hold for the Stet code, and stop at its C interface. It isn't proved that a call returns: indexes and counters inside the library are checked as it runs, and memory can run out.
@@ -56,7 +56,7 @@ These hold for the Stet code, and stop at its C interface. It isn't proved that 
 - A playout that's abandoned or fails leaves the tree and its counts exactly as they were.
 - If a search gives a move, it's one of the view's moves, and the alternatives have all of those and no others. The search asked for as many deals as you gave it playouts, and `finished` is the number that reached the end of the game.
 - Each step of a playout in the tree notes as legal just the moves that its deal listed, less any that the view lacks at the first step. Counting a step leaves every other move's statistics alone. That the right steps are counted at the right nodes is only tested.
-- `advance` keeps the settings, the scales of scores and the random numbers. It refuses just an unknown side, and then changes nothing.
+- `advance` keeps the settings and the random numbers, and if it returns false, it keeps nothing that was learned. It refuses just an unknown side, and then changes nothing.
 
 The compiler also checks that a search reaches nothing but your game, and that making or advancing a tree reaches nothing at all. So the library has no clock or randomness of its own beyond the seed.
 

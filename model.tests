@@ -2,7 +2,9 @@
 // It uses only the library's exports.
 import ./game { Choice, Game }
 import ./nopeek { Searcher }
-import ./random_game { Calls, Playout, RandomGame, Turn, all_moves, settings_for, sides }
+import ./random_game {
+  Call, Calls, Player, Playout, RandomGame, Turn, all_moves, settings_for, sides,
+}
 import ./tree { Move, Side, Statistics }
 
 with Game = RandomGame.new()
@@ -12,7 +14,7 @@ type Path = List<(Side, Move)>
 data Counts {
   visits: Size = 0,
   available: Size = 0,
-  total: F64 = 0.0,
+  scores: List<F64> = [],
   abandoned_in_a_row: Size = 0,
 }
 
@@ -20,14 +22,14 @@ type Model {
   exploration: F64,
   counts: Map<Path, Counts> = Map(),
   avoided: Set<Path> = Set(),
-  every_score: List<List<F64>> = [],
+  every_score: List<(Side, F64)> = [],
 }
 
 fn Model.scaled_mean(self, side: Side, counts: Counts) -> F64 {
-  scores = @every_score.map(scores => scores[side])
+  scores = @every_score.filter(score => score.0 == side).map(score => score.1)
   (lowest, highest) = (scores.min() else 0.0, scores.max() else 0.0)
   if lowest == highest { return 0.0 }
-  (counts.total / F64(counts.visits) - lowest) / (highest - lowest)
+  (counts.scores.sum() / F64(counts.visits) - lowest) / (highest - lowest)
 }
 
 // How much a move deserves to be tried next.
@@ -64,11 +66,11 @@ fn Model.learn(edit self, playout: Playout, players_moves: [Move]) {
   }
 
   @avoided.clear()
-  @every_score.push(scores)
+  for side, score in scores { @every_score.push((side, score)) }
   for (before, turn) in in_tree {
     edit made = @counts.get_or_insert(before + [(turn.side, turn.move)], Counts {})
     made.visits += 1
-    made.total += scores[turn.side]
+    made.scores.push(scores[turn.side])
     made.abandoned_in_a_row = 0
     for move in turn.listed {
       if edit @counts.get(before + [(turn.side, move)]) is some(counts) { counts.available += 1 }
@@ -86,48 +88,53 @@ fn Model.abandon(edit self, take path: Path) {
   if path.is_empty() { @avoided.clear() } else { @avoided.add(path) }
 }
 
-fn Model.advance(edit self, step: (Side, Move)) -> Bool {
-  was_known = @counts.has([step])
+fn Model.advance(edit self, edit searcher: Searcher, step: (Side, Move)) {
+  expect searcher.advance(step.0, step.1) == @counts.has([step])
   var kept = Map<Path, Counts>()
   for path, counts in @counts {
-    if path.size > 1 and path[0] == step { kept[path[1..]] = counts }
+    if path.size > 1 and path[0] == step {
+      kept[path[1..]] = Counts { ..counts, abandoned_in_a_row: 0 }
+    }
   }
 
   @counts = kept
   @avoided.clear()
-  was_known
+  @every_score.clear()
+  for path, counts in @counts {
+    for score in counts.scores { @every_score.push((path[path.size - 1].0, score)) }
+  }
 }
 
 // How much a move deserves to be recommended.
-fn Model.merit(self, path: Path, side: Side, move: Move) -> F64 {
-  counts = @counts.get(path + [(side, move)]) else return -F64.infinity()
+fn Model.merit(self, side: Side, move: Move) -> F64 {
+  counts = @counts.get([(side, move)]) else return -F64.infinity()
   @scaled_mean(side, counts) - 1.0 / F64(counts.visits).sqrt()
 }
 
-// Searches, and checks the answer against the model's counts after `path`.
-fn Model.search(edit self, edit searcher: Searcher, path: Path, player: Choice, playouts: Size) {
+// Searches, and checks the answer against the model's counts.
+fn Model.search(edit self, edit searcher: Searcher, player: Choice, playouts: Size) {
   earlier = Game.playouts.size
   decision: nopeek.Decision? = searcher.search(0, player, playouts) catch :nothing_finished { none }
   made = Game.playouts[earlier..]
   for playout in made { @learn(playout, player.moves) }
 
-  is_known = player.moves.any(move => @counts.has(path + [(player.side, move)]))
+  is_known = player.moves.any(move => @counts.has([(player.side, move)]))
   expect (decision is not none) == is_known
   answer = decision else return
   finished = made.count(playout => playout.scores is not none)
   expect (answer.finished, answer.abandoned) == (finished, playouts - finished)
   expect answer.move == answer.alternatives[0].move
   expect answer.alternatives.map(option => option.move).sorted() == player.moves
-  @expect_alternatives(path, player.side, answer.alternatives)
+  @expect_alternatives(player.side, answer.alternatives)
 }
 
-fn Model.expect_alternatives(self, path: Path, side: Side, alternatives: [Statistics]) {
+fn Model.expect_alternatives(self, side: Side, alternatives: [Statistics]) {
   for at, option in alternatives {
-    counts = @counts.get(path + [(side, option.move)]) else Counts {}
+    counts = @counts.get([(side, option.move)]) else Counts {}
     expect (option.visits, option.available) == (counts.visits, counts.available)
-    expect (option.mean_score - counts.total / F64(max(counts.visits, 1))).abs() < 1e-9
+    expect (option.mean_score - counts.scores.sum() / F64(max(counts.visits, 1))).abs() < 1e-9
     for better in alternatives[..at] {
-      expect @merit(path, side, better.move) + 1e-9 >= @merit(path, side, option.move)
+      expect @merit(side, better.move) + 1e-9 >= @merit(side, option.move)
       if (better.visits, better.mean_score) == (option.visits, option.mean_score) {
         expect better.move < option.move
       }
@@ -135,21 +142,21 @@ fn Model.expect_alternatives(self, path: Path, side: Side, alternatives: [Statis
   }
 }
 
-// Reads the counts at every node, by advancing to it in a copy of the searcher.
-fn Model.expect_whole_tree(edit self, searcher: Searcher, path: Path) {
+// Reads the counts at every node, by advancing to it in copies of the searcher and the model.
+fn Model.expect_whole_tree(edit self, searcher: Searcher) {
   for side in 0..sides {
     var reader = copy searcher
-    @search(edit reader, path, Choice { side, moves: all_moves }, 0)
+    @search(edit reader, Choice { side, moves: all_moves }, 0)
     for move in all_moves {
-      if not @counts.has(path + [(side, move)]) { continue }
-      var next = copy searcher
-      expect next.advance(side, move)
-      @expect_whole_tree(next, path + [(side, move)])
+      if not @counts.has([(side, move)]) { continue }
+      var next = copy searcher, model = copy self
+      model.advance(edit next, (side, move))
+      model.expect_whole_tree(next)
     }
   }
 }
 
-test "searches try, count and rank moves as a plain model does" (seed: u64, calls: Calls) {
+fn expect_agreement(seed: u64, calls: [Call]) {
   settings = settings_for(seed)
   var searcher = Searcher.new(settings), model = Model { exploration: settings.exploration }
   for call in calls {
@@ -157,16 +164,30 @@ test "searches try, count and rank moves as a plain model does" (seed: u64, call
       :search(player, playouts) => {
         Game.seat(player)
         choice = Choice { side: player.side, moves: player.moves() }
-        model.search(edit searcher, [], choice, playouts)
+        model.search(edit searcher, choice, playouts)
       }
-      :advance(side, move) => expect searcher.advance(side, move) == model.advance((side, move))
-      :follow_last_playout => {
-        (side, move) = Game.likely_step()
-        expect searcher.advance(side, move) == model.advance((side, move))
-      }
+      :advance(side, move) => model.advance(edit searcher, (side, move))
+      :follow_last_playout => model.advance(edit searcher, Game.likely_step())
     }
 
     expect searcher.size() == model.counts.size + 1
-    model.expect_whole_tree(searcher, [])
+    model.expect_whole_tree(searcher)
   }
+}
+
+test "searches try, count and rank moves as a plain model does" (seed: u64, calls: Calls) {
+  expect_agreement(seed, calls)
+}
+
+test "playouts that were abandoned last turn don't count toward a detour in this one" {
+  zero = Player { side: 0, move: 0, others: [false; 4] }
+  one = Player { ..zero, move: 1 }
+  other = Player { side: 1, move: 0, others: [false, false, true, true] }
+  earlier: List<Call> = [:search(one, 24), :search(zero, 2), :search(one, 3), :follow_last_playout]
+  expect_agreement(23, earlier + [:search(zero, 12), :search(other, 3)])
+}
+
+test "rounding in the kept means doesn't decide how moves are ranked" {
+  player = Player { side: 0, move: -1, others: [false, true, true, false] }
+  expect_agreement(10513685941955157156, [:search(player, 24)])
 }

@@ -5,7 +5,8 @@ import random
 import ./detours { Detours }
 import ./game { Choice, DealId, Game, Problem, ViewId }
 import ./imagined { Imagined, Position, imagine, in_order }
-import ./policy { Scale }
+import ./policy
+import ./scale { Scale }
 import ./tree { Move, Side, Statistics, Step, Tree }
 
 // Only a search reaches the game, so its claims cover every call that the library makes.
@@ -159,8 +160,8 @@ export fn Searcher.advance(edit self, side: Int, move: Move) -> Bool fails Probl
   claim fails == not 0 <= side < (old @settings).sides
   claim if fails { identical(self, old self) }
 
-  // The settings, the scales and the random numbers are kept.
-  claim identical(self, Searcher { ..old self, tree: @tree, detours: @detours })
+  // The settings and the random numbers are kept.
+  claim identical(self, Searcher { ..old self, tree: @tree, scales: @scales, detours: @detours })
 
   // A tree that starts again has forgotten all that it had learned.
   claim if succeeds and not result {
@@ -171,7 +172,11 @@ export fn Searcher.advance(edit self, side: Int, move: Move) -> Bool fails Probl
 
   if not 0 <= side < @settings.sides { fail :unknown_side }
   @detours = Detours.new()  // They name nodes, which are about to be renumbered.
-  @tree.advance(side, move)
+  was_known = @tree.advance(side, move)
+
+  // A large stake in a dropped line would make the moves that are left all look alike.
+  @scales = @tree.scales(@settings.sides)
+  was_known
 }
 
 // Returns how many nodes the tree has, including its root.

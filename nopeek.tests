@@ -321,15 +321,15 @@ test "a side's moves are ranked on its own scale" {
   expect searcher.best_for_b() == 2
 }
 
-test "advancing keeps the scales, whether or not the tree knew the move" {
+test "after advancing, a side's scale covers the lines that were kept" {
   var searcher = Searcher.new(usual)
-  with Game = fake(["a1 = 0 0"]) { _ = searcher.think([1], 1) }
+  with Game = fake(["a1 a1 b1 = 3 0"]) { _ = searcher.think([1], 3) }
   move = each(1, 9)
   expect searcher.advance(0, move) == (move == 1)
 
-  // It's only the score from before the advance that makes b's scale wide.
+  // It's only the score from before the advance that can make b's scale wide.
   searcher.learn_lucky_and_sound("0")
-  expect searcher.best_for_b() == 2
+  expect searcher.best_for_b() == if move == 1 { 2 } else { 1 }
 }
 
 test "a stake that was turned down doesn't spoil the next turn" {

@@ -1,25 +1,7 @@
 // Decides which move to try next in the tree, and which to recommend in the end.
 import random
+import ./scale { Scale }
 import ./tree { Move, Statistics }
-
-// The lowest and highest final scores that one side has had. Moves are compared on this scale, so
-// that one exploration setting suits a game whatever its points are.
-pub type Scale { lowest: F64, highest: F64 }
-
-// Returns a scale that has seen no scores.
-pub fn Scale.new() -> Scale { Scale { lowest: F64.infinity(), highest: -F64.infinity() } }
-
-pub fn Scale.include(edit self, score: F64) {
-  @lowest = min(@lowest, score)
-  @highest = max(@highest, score)
-}
-
-// Returns 0 for the lowest score and 1 for the highest, or 0 if they're the same.
-fn Scale.fraction(self, score: F64) -> F64 {
-  // The difference of two halves can't overflow.
-  spread = @highest / 2.0 - @lowest / 2.0
-  if spread > 0.0 { (score / 2.0 - @lowest / 2.0) / spread } else { 0.0 }
-}
 
 // Returns the move to try, given the statistics of those that are legal in this deal. Untried moves
 // come first, in a random order.

@@ -1,5 +1,6 @@
 // What finished playouts have taught about each line of play. There's one tree for all deals, so a
 // node stands for a sequence of moves, and a move in it may be legal in only some of them.
+import ./scale { Scale }
 
 // The game's own code for a move, which means the same thing in every deal.
 pub type Move = Int
@@ -30,7 +31,7 @@ pub data Statistics {
 pub data Step { side: Side, legal: List<Move>, move: Move }
 
 // Who moves next may depend on the deal, so an edge is found by its side as well as its move.
-type Edge { side: Side, statistics: Statistics, child: NodeId }
+type Edge { side: Side, statistics: Statistics, scores: Scale, child: NodeId }
 
 // The edges are sorted by side and then by move.
 type Node { edges: List<Edge> = [] }
@@ -53,6 +54,16 @@ pub fn Tree.statistics(self, node: NodeId, side: Side, move: Move) -> Statistics
 
   at = @nodes[node].find(side, move) else return untried(move)
   @nodes[node].edges[at].statistics
+}
+
+// Returns a scale for each side, of the scores that were counted for its moves.
+pub fn Tree.scales(self, sides: Size) -> List<Scale> {
+  var scales = List.filled(sides, Scale.new())
+  for node in @nodes {
+    for edge in node.edges { scales[edge.side].include_all(edge.scores) }
+  }
+
+  scales
 }
 
 // Counts a finished playout, given its first steps from the root and each side's final score.
@@ -94,7 +105,8 @@ fn Tree.add_child(edit self, node: NodeId, side: Side, move: Move) -> NodeId {
   child = @nodes.size
   @nodes.push(Node {})
   at = @nodes[node].position(side, move)
-  @nodes[node].edges.insert(at, Edge { side, statistics: untried(move), child })
+  edge = Edge { side, statistics: untried(move), scores: Scale.new(), child }
+  @nodes[node].edges.insert(at, edge)
   child
 }
 
@@ -122,9 +134,12 @@ fn Node.count(edit self, step: Step, score: F64) {
 
   for move in step.legal {
     at = @find(step.side, move) else continue
-    edit statistics = @edges[at].statistics
-    statistics.available += 1
-    if move == step.move { statistics.add_visit(score) }
+    edit edge = @edges[at]
+    edge.statistics.available += 1
+    if move == step.move {
+      edge.statistics.add_visit(score)
+      edge.scores.include(score)
+    }
   }
 }
 
