@@ -1,5 +1,6 @@
-// Runs large searches: many playouts, many moves at a turn, and a very deep tree.
+// Runs large searches: many playouts, many moves at a turn, and very wide and very deep trees.
 #include <chrono>
+#include <ctime>
 
 #include "expect.hpp"
 #include "whist.hpp"
@@ -33,6 +34,40 @@ struct Picks : nopeek::View, nopeek::Deal {
     return std::make_unique<Picks>(*this);
   }
 };
+
+// The player passes, and then draws some cards, which is one move with no alternative.
+struct Draw : nopeek::View, nopeek::Deal {
+  using Code = Move (*)(nopeek::Dice &);
+  Code code;
+  Move drawn = 0;
+  int played = 0;
+
+  explicit Draw(Code code) : code(code) {}
+
+  bool is_over() const override { return played == 2; }
+  int side() const override { return 0; }
+  double score(int) const override { return 0; }
+  void list_moves(std::vector<Move> &moves) const override { moves = {played == 0 ? 0 : drawn}; }
+  bool play(Move) override { played++; return true; }
+
+  std::unique_ptr<nopeek::Deal> deal(nopeek::Dice &dice) const override {
+    auto imagined = std::make_unique<Draw>(code);
+    imagined->drawn = code(dice);
+    return imagined;
+  }
+};
+
+// This is processor time, so other work on the machine matters little.
+double time_to_search(Draw::Code code) {
+  const std::clock_t start = std::clock();
+  EXPECT(Tree(1, 1).search(Draw(code), 300000).finished == 300000);
+  return double(std::clock() - start);
+}
+
+void a_wide_tree() {
+  const double one_card = time_to_search([](nopeek::Dice &dice) { return Move(dice.below(52)); });
+  EXPECT(time_to_search([](nopeek::Dice &dice) { return Move(dice.below(2598960)); }) < 20 * one_card);
+}
 
 void many_playouts() {
   nopeek::Dice dice(1);
@@ -68,5 +103,6 @@ void run(const char *name, void (*test)()) {
 int main() {
   run("a million playouts", many_playouts);
   run("5,000 moves at each turn", many_moves);
+  run("a new draw in each deal", a_wide_tree);
   run("a tree 5,000 deep", a_deep_tree);
 }
