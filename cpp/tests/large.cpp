@@ -37,8 +37,9 @@ struct Picks : nopeek::View, nopeek::Deal {
 
 // The player passes, and then draws some cards, which is one move with no alternative.
 struct Draw : nopeek::View, nopeek::Deal {
-  using Code = Move (*)(nopeek::Dice &);
+  using Code = Move (*)(Move earlier_deals);
   Code code;
+  mutable Move dealt = 0;
   Move drawn = 0;
   int played = 0;
 
@@ -50,23 +51,33 @@ struct Draw : nopeek::View, nopeek::Deal {
   void list_moves(std::vector<Move> &moves) const override { moves = {played == 0 ? 0 : drawn}; }
   bool play(Move) override { played++; return true; }
 
-  std::unique_ptr<nopeek::Deal> deal(nopeek::Dice &dice) const override {
+  std::unique_ptr<nopeek::Deal> deal(nopeek::Dice &) const override {
     auto imagined = std::make_unique<Draw>(code);
-    imagined->drawn = code(dice);
+    imagined->drawn = code(dealt++);
     return imagined;
   }
 };
 
 // This is processor time, so other work on the machine matters little.
-double time_to_search(Draw::Code code) {
+double time_for_a_turn(Draw::Code code) {
   const std::clock_t start = std::clock();
-  EXPECT(Tree(1, 1).search(Draw(code), 300000).finished == 300000);
+  Tree tree(1, 1);
+  EXPECT(tree.search(Draw(code), 300000).finished == 300000);
+  EXPECT(tree.advance(0, 0) && tree.advance(0, code(299999)));
   return double(std::clock() - start);
 }
 
+// A playout costs about the same however many moves other deals have had, and whatever their codes.
 void a_wide_tree() {
-  const double one_card = time_to_search([](nopeek::Dice &dice) { return Move(dice.below(52)); });
-  EXPECT(time_to_search([](nopeek::Dice &dice) { return Move(dice.below(2598960)); }) < 20 * one_card);
+  const Draw::Code codes[] = {
+      [](Move n) { return Move(nopeek::Dice(n).below(2598960)); },  // Any five cards.
+      [](Move n) { return n; },
+      [](Move n) { return -n; },
+      [](Move n) { return n << 40; },
+  };
+
+  const double one_card = time_for_a_turn([](Move n) { return n % 52; });
+  for (Draw::Code code : codes) EXPECT(time_for_a_turn(code) < 20 * one_card);
 }
 
 void many_playouts() {
