@@ -46,7 +46,7 @@ game.play(decision.move);
 - **The budget is playouts and not time,** so that a seed repeats. To stay within a frame, call `search` several times with a few each.
 - **An exception from your game** comes out of `search`, and the tree is still usable.
 
-In whist, a playout from the first trick takes about 6 µs, and adds about 140 bytes to the tree. With 500 playouts a move, it takes 8.5 of the 13 tricks from random players, and 7.0 from ones that win each trick as cheaply as they can. As in any search of this kind, it doesn't bluff or read anything into others' choices, unless your deals do.
+In whist, a playout from the first trick takes about 7 µs, and adds about 160 bytes to the tree. With 500 playouts a move, it takes 8.5 of the 13 tricks from random players, and 7.0 from ones that win each trick as cheaply as they can. As in any search of this kind, it doesn't bluff or read anything into others' choices, unless your deals do.
 
 ## What's proved
 These hold for the Stet code, and stop at its C interface. It isn't proved that a call returns: indexes and counters inside the library are checked as it runs, and memory can run out.

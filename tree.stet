@@ -33,8 +33,14 @@ pub data Step { side: Side, legal: List<Move>, move: Move }
 // Who moves next may depend on the deal, so an edge is found by its side as well as its move.
 type Edge { side: Side, statistics: Statistics, scores: Scale, child: NodeId }
 
-// The edges are sorted by side and then by move.
-type Node { edges: List<Edge> = [] }
+// Most nodes have only a few edges, which are quickest to scan. But every deal may add one, so any
+// past this many are found through an index.
+const scanned_edges = 16
+
+type EdgeIndex = Map<(Side, Move), Size>
+
+// The edges are in the order that they were added.
+type Node { edges: List<Edge> = [], index: Box<EdgeIndex>? = none }
 
 // The nodes are in one list, so that nothing recurses, however long a game is.
 pub type Tree { nodes: List<Node> = [Node {}] }
@@ -104,9 +110,7 @@ pub fn Tree.advance(edit self, side: Side, move: Move) -> Bool {
 fn Tree.add_child(edit self, node: NodeId, side: Side, move: Move) -> NodeId {
   child = @nodes.size
   @nodes.push(Node {})
-  at = @nodes[node].position(side, move)
-  edge = Edge { side, statistics: untried(move), scores: Scale.new(), child }
-  @nodes[node].edges.insert(at, edge)
+  @nodes[node].add(Edge { side, statistics: untried(move), scores: Scale.new(), child })
   child
 }
 
@@ -114,16 +118,23 @@ fn untried(move: Move) -> Statistics {
   Statistics { move, visits: 0, available: 0, mean_score: 0.0 }
 }
 
-// Returns where an edge is, or where it would go.
-fn Node.position(self, side: Side, move: Move) -> Size {
-  @edges.partition_point(edge => (edge.side, edge.statistics.move) < (side, move))
+fn Node.add(edit self, edge: Edge) {
+  if @edges.size == scanned_edges { @index = Box.of(EdgeIndex()) }
+  if edit @index is some(index) { index.value[(edge.side, edge.statistics.move)] = @edges.size }
+  @edges.push(edge)
 }
 
 fn Node.find(self, side: Side, move: Move) -> Size? {
-  at = @position(side, move)
-  edge = try @edges.get(at)
-  if edge.side == side and edge.statistics.move == move { at } else { none }
+  if @edges.first_items(scanned_edges).find_where(edge => edge.is_for(side, move)) is some(at) {
+    return at
+  }
+
+  at = try (try @index).value.get((side, move))
+  if not @edges[at].is_for(side, move) { panic("the index agrees with the edges") }
+  at
 }
+
+fn Edge.is_for(self, side: Side, move: Move) -> Bool { @side == side and @statistics.move == move }
 
 fn Node.count(edit self, step: Step, score: F64) {
   // A move's counts are left alone by a playout in which it wasn't legal.

@@ -107,3 +107,20 @@ test "advancing keeps just the playouts that began with the move" (
   tree.record_all(later)
   expect_model(tree, kept + later)
 }
+
+test "each side's moves are told apart, however many a node has" (codes: Set<Move>) {
+  moves = codes.union(Set.of(List.filled_by(scanned_edges, at => at))).keys()
+  var tree = Tree.new()
+  for visits in 1..=2 {
+    for at, move in moves {
+      for side in 0..2 {
+        scores = [F64(at), F64(at) + 0.5]
+        tree.record([step(side, [move], move)], scores)
+        expect tree.statistics(root, side, move)
+          == Statistics { move, visits, available: visits, mean_score: scores[side] }
+      }
+    }
+  }
+
+  expect tree.size() == 2 * moves.size + 1
+}
