@@ -299,6 +299,13 @@ void a_game_may_search_with_another_tree_but_not_the_same_one() {
   EXPECT(view.dealt == view.released && plain.dealt == plain.released);
 }
 
+void a_tree_may_be_replaced_during_its_search() {
+  Gamble view;
+  Tree tree(2, 7);
+  view.on_call = [&] { if (view.dealt == 5) tree = Tree(2, 8); };
+  EXPECT(tree.search(view, 20).finished == 20 && view.released == 20 && tree.size() == 1);
+}
+
 void trees_on_several_threads_do_not_disturb_each_other() {
   const auto alone = Tree(2, 7).search(Gamble(), 10000);
   std::vector<std::thread> threads;
@@ -339,6 +346,7 @@ int main() {
   deals_are_released_wherever_memory_runs_out();
   mistakes_are_reported();
   a_game_may_search_with_another_tree_but_not_the_same_one();
+  a_tree_may_be_replaced_during_its_search();
   trees_on_several_threads_do_not_disturb_each_other();
   dice_repeat_and_reach_every_order();
   std::puts("wrapper: passed");
