@@ -299,11 +299,33 @@ void a_game_may_search_with_another_tree_but_not_the_same_one() {
   EXPECT(view.dealt == view.released && plain.dealt == plain.released);
 }
 
-void a_tree_may_be_replaced_during_its_search() {
-  Gamble view;
-  Tree tree(2, 7);
-  view.on_call = [&] { if (view.dealt == 5) tree = Tree(2, 8); };
-  EXPECT(tree.search(view, 20).finished == 20 && view.released == 20 && tree.size() == 1);
+void a_search_outlasts_whatever_its_game_does_to_the_tree() {
+  // This also calls back for the view's own answers, which come before the first playout.
+  struct Meddler : Gamble {
+    int side() const override { on_call(); return 0; }
+    void list_moves(std::vector<Move> &moves) const override { on_call(); moves = {1, 2}; }
+  };
+
+  using Trees = std::vector<Tree>;
+  void (*const changes[])(Trees &) = {
+      [](Trees &trees) { trees.reserve(100); },
+      [](Trees &trees) { trees[0] = Tree(2, 8); },
+      [](Trees &trees) { Tree taken = std::move(trees[0]); },
+      [](Trees &trees) { trees = Trees(); },
+  };
+
+  const auto undisturbed = Tree(2, 7).search(Gamble(), 2);
+  for (auto change : changes) {
+    for (int when = 0; when < 2 + 2 * 12; when++) {
+      Meddler view;
+      Trees trees;
+      trees.emplace_back(2, 7);
+      int calls = 0;
+      view.on_call = [&] { if (calls++ == when) change(trees); };
+      EXPECT(same_counts(trees[0].search(view, 2), undisturbed));
+      EXPECT(calls > when && view.dealt == 2 && view.released == 2);
+    }
+  }
 }
 
 void trees_on_several_threads_do_not_disturb_each_other() {
@@ -346,7 +368,7 @@ int main() {
   deals_are_released_wherever_memory_runs_out();
   mistakes_are_reported();
   a_game_may_search_with_another_tree_but_not_the_same_one();
-  a_tree_may_be_replaced_during_its_search();
+  a_search_outlasts_whatever_its_game_does_to_the_tree();
   trees_on_several_threads_do_not_disturb_each_other();
   dice_repeat_and_reach_every_order();
   std::puts("wrapper: passed");
