@@ -22,3 +22,4 @@
 - After an abandoned playout, the search steers around that line until a playout finishes. It only avoids a move that has been abandoned more times in a row than it has ever finished, so abandoning playouts now and then doesn't make any side look careless.
 - Each search goes on with the tree's random numbers, so a second search at the same turn imagines new deals and may change the move.
 - `max_moves` is 10,000 unless the caller sets it.
+- If the game replaces or destroys a tree during that tree's search, the search still ends as usual, and the old tree is freed then.

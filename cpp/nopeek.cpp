@@ -108,13 +108,14 @@ Tree::Tree(Tree &&) noexcept = default;
 Tree &Tree::operator=(Tree &&) noexcept = default;
 Tree::~Tree() = default;
 
-Tree::State &Tree::state() const {
+// A call shares the state, since the game may replace or destroy the Tree in the middle of a search.
+std::shared_ptr<Tree::State> Tree::state() const {
   if (!state_) throw Error(Problem::tree_is_lost, "the tree has been moved from");
-  return *state_;
+  return state_;
 }
 
 Decision Tree::search(const View &view, std::uint32_t playouts) {
-  State &tree = state();
+  const auto tree = state();
   std::vector<Move> moves;
   view.list_moves(moves);
   const nopeek_Choice player{view.side(), {moves.data(), moves.size(), 0}};
@@ -123,9 +124,9 @@ Decision Tree::search(const View &view, std::uint32_t playouts) {
   Decision decision{};
   decision.alternatives.reserve(moves.size());
 
-  Search search{view, tree.sides};
+  Search search{view, tree->sides};
   nopeek_DecisionOrProblem answer{};
-  tree.run([&] { answer = nopeek_Searcher_search(&tree.searcher, id_of(search), &player, playouts); });
+  tree->run([&] { answer = nopeek_Searcher_search(&tree->searcher, id_of(search), &player, playouts); });
   if (search.thrown) std::rethrow_exception(search.thrown);
   if (answer.kind == nopeek_DecisionOrProblem_failed) throw_problem(answer.failed);
 
@@ -137,22 +138,22 @@ Decision Tree::search(const View &view, std::uint32_t playouts) {
     decision.alternatives.push_back({found.move, found.visits, found.available, found.mean_score});
   }
 
-  tree.run([&] { nopeek_drop_Decision(&answer.ok); });
+  tree->run([&] { nopeek_drop_Decision(&answer.ok); });
   return decision;
 }
 
 bool Tree::advance(int side, Move move) {
-  State &tree = state();
+  const auto tree = state();
   nopeek_BoolOrProblem answer{};
-  tree.run([&] { answer = nopeek_Searcher_advance(&tree.searcher, side, move); });
+  tree->run([&] { answer = nopeek_Searcher_advance(&tree->searcher, side, move); });
   if (answer.kind == nopeek_BoolOrProblem_failed) throw_problem(answer.failed);
   return answer.ok;
 }
 
 std::size_t Tree::size() const {
-  State &tree = state();
+  const auto tree = state();
   std::int64_t size = 0;
-  tree.run([&] { size = nopeek_Searcher_size(&tree.searcher); });
+  tree->run([&] { size = nopeek_Searcher_size(&tree->searcher); });
   return static_cast<std::size_t>(size);
 }
 

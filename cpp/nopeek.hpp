@@ -157,8 +157,8 @@ class Tree {
 
  private:
   struct State;
-  State &state() const;
-  std::unique_ptr<State> state_;
+  std::shared_ptr<State> state() const;
+  std::shared_ptr<State> state_;
 };
 
 }  // namespace nopeek
