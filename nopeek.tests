@@ -181,6 +181,13 @@ test "a game's mistake is reported, and its deal is released" {
   }
 }
 
+test "a score that isn't finite is refused, for any side" with Game = fake(["a1 = 0 0"]) {
+  bad = each(F64.infinity(), -F64.infinity(), 0.0 / 0.0)
+  Game.turn.answer_next(:to_move(Choice { side: 0, moves: [1] }))
+  Game.turn.answer_next(:over(each([bad, 0.0], [0.0, bad])))
+  expect decide([1]) fails :bad_scores
+}
+
 test "a failed or empty answer ends the search" with Game = mixed_game() {
   expect decide([]) fails :no_moves
   Game.turn.answer_next(:to_move(Choice { side: 0, moves: [] }))

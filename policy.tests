@@ -22,6 +22,14 @@ test "untried moves come first, in any order" {
   expect Set.of(List.filled_by(30, seed => next_try(options, seed))) == Set.of([1, 3])
 }
 
+test "each untried move is about as likely to come first as the others" {
+  options = List.filled_by(5, move => seen(move, 0, 0, 0.0))
+  tries = List.filled_by(500, seed => next_try(options, seed))
+
+  // Each is first 100 times, give or take 9.
+  for option in options { expect 70 <= tries.count(move => move == option.move) <= 130 }
+}
+
 test "the better move is tried, until the other has been neglected" {
   expect next_try([seen(1, 50, 100, 0.4), seen(2, 50, 100, 0.6)]) == 2
   expect next_try([seen(1, 5, 100, 0.4), seen(2, 95, 100, 0.6)]) == 1
