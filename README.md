@@ -49,12 +49,13 @@ game.play(decision.move);
 In whist, a playout from the first trick takes about 7 µs, and adds about 160 bytes to the tree. With 500 playouts a move, it takes 8.5 of the 13 tricks from random players, and 7.0 from ones that win each trick as cheaply as they can. As in any search of this kind, it doesn't bluff or read anything into others' choices, unless your deals do.
 
 ## What's proved
-These hold for the Stet code, and stop at its C interface. It isn't proved that a call returns: indexes and counters inside the library are checked as it runs, and memory can run out.
+These hold for the Stet code, and stop at its C interface. It isn't proved that a call succeeds: indexes and counters inside the library are checked as it runs, and memory can run out.
 - **No peeking.** Suppose that whether your game finds a deal, and all that the deal answers, depend only on what the player knows, the deal's seed and the moves played in it. Then the same tree, side, moves and number of playouts give the same move and statistics, or the same error, and leave the same tree, so this carries on from turn to turn. A tree here includes its seed and settings. It holds even if the real hidden cards decide the order and repeats of any list of moves, or the ids of the view and its deals. That your game doesn't peek is up to you.
 - A move is only played in a deal that has just listed it as legal.
 - There's one deal at a time, and it isn't used after its release. When a search returns, with a move or an error, each of its deals has been released exactly once.
 - A playout that's abandoned or fails leaves the tree and its counts exactly as they were.
 - If a search gives a move, it's one of the view's moves, and the alternatives have all of those and no others. The search asked for as many deals as you gave it playouts, and `finished` is the number that reached the end of the game.
+- A search ends, even in a game that could go on forever, as long as each call to your game returns. It leaves the settings as they were.
 - Each step of a playout in the tree notes as legal just the moves that its deal listed, less any that the view lacks at the first step. Counting a step leaves every other move's statistics alone. That the right steps are counted at the right nodes is only tested.
 - `advance` keeps the settings and the random numbers, and if it returns false, it keeps nothing that was learned. It refuses just an unknown side, and then changes nothing.
 

@@ -97,6 +97,10 @@ export fn Searcher.search(edit self, view: ViewId, player: Choice, playouts: Siz
     }
   }
 
+  // The search ends even if a game would go on forever, and the next one has the same settings.
+  claim terminates
+  claim identical(@settings, old @settings)
+
   // The view isn't changed on its way back to the game.
   claim before Game.deal(asked, _) { asked == view }
 
@@ -256,6 +260,7 @@ fn Searcher.play_out(self, edit deal: Imagined, start: Start, take playout: Play
   }
 
   loop {
+    decreases @settings.max_moves - playout.played
     invariant playout.scores is none and ended_playouts() == 0
     invariant every script: Script {
       if game_follows(script) {
