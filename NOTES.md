@@ -2,7 +2,9 @@
 
 ## Open questions about the spec
 - **Does "the same visible history and seed" cover a reused tree?** Such a tree also holds the work of earlier searches, so the move depends on which were run. We take those as part of the history: the same seed, settings and calls give the same move. With a new tree for each turn, it depends only on what the player knows, the seed, the settings and the number of playouts.
-- **What abandons a playout?** The spec doesn't say. Here the game does, by finding no deal or by giving up on a move, and so does the library when a playout passes `max_moves`.
+- **What abandons a playout?** The spec doesn't say. Here the game does, by finding no deal or by giving up on a move, and so does the library when a playout passes `max_moves`. A move is judged only by its playouts that finish, so one that wins 10 in a twentieth of the deals, and otherwise never ends, beats a sure 9. The alternative is to have the game score a playout that's cut off.
+- **Should one huge score blur the other moves?** Moves are compared on the whole range of a side's scores. With a move worth -10,000 on offer, 100 playouts prefer a sure 0 to a sure 1 about 4 times in 10. The alternatives are to let the caller give the range, or to rank each move by the spread of its own scores.
+- **Can a line that used to finish stop finishing?** We take that to be rare. If a later search's deals abandon all of a well-explored move, it may spend every playout there, and recommend the move from its old counts. The alternative is to forget such a move, but then abandoned playouts would change counts.
 
 ## Rules that must always hold
 1. **No peeking.** The same visible history and seed give the same move, whatever the real hidden cards are.

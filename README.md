@@ -11,7 +11,7 @@ cc -O2 -c dist/nopeek_rt.c -o dist/nopeek_rt.o
 c++ -std=c++17 -O2 -Idist -c cpp/nopeek.cpp -o dist/wrapper.o
 ar rs dist/libnopeek.a dist/nopeek_rt.o dist/wrapper.o
 ```
-Your program needs only cpp/nopeek.hpp and dist/libnopeek.a. This builds and runs a hand of whist between four computer players:
+Your program needs only cpp/nopeek.hpp and dist/libnopeek.a. If it's a shared library, add `-fPIC` to both compiler lines. This builds and runs a hand of whist between four computer players:
 ```sh
 c++ -std=c++17 -O2 -Icpp examples/whist.cpp dist/libnopeek.a -pthread -o dist/whist
 dist/whist 7
@@ -43,7 +43,8 @@ game.play(decision.move);
 - **Give another player's face-down move one code,** whatever the card, and have the Deal pick the card. Otherwise the search plans its later turns as if it had seen it.
 - **Make a card that's turned up, or that this player draws, a move** with no alternative, whose code is the card. The tree then branches on it. If you don't, a reused tree's statistics mix all the cards that it might have been.
 - **To abandon a playout,** return null from `deal` or false from `play`. It changes no counts, so a move is judged only by its playouts that finish. Score a draw as a finished game.
-- **The budget is playouts and not time,** so that a seed repeats. To stay within a frame, call `search` several times with a few each.
+- **Keep scores in proportion.** Moves are compared against the whole range of a side's scores, so a penalty of thousands hides a difference of a point. Leave a forbidden move out of the list instead.
+- **The budget is playouts and not time,** so that a seed repeats. To stay within a frame, call `search` several times with a few each. The first few may all be abandoned, so take `nothing_finished` as a reason to search more.
 - **An exception from your game** comes out of `search`, and the tree is still usable.
 
 In whist, a playout from the first trick takes about 7 µs, and adds about 160 bytes to the tree. With 500 playouts a move, it takes 8.5 of the 13 tricks from random players, and 7.0 from ones that win each trick as cheaply as they can. As in any search of this kind, it doesn't bluff or read anything into others' choices, unless your deals do.
@@ -53,17 +54,17 @@ These hold for the Stet code, and stop at its C interface. It isn't proved that 
 - **No peeking.** Suppose that whether your game finds a deal, and all that the deal answers, depend only on what the player knows, the deal's seed and the moves played in it. Then the same tree, side, moves and number of playouts give the same move and statistics, or the same error, and leave the same tree, so this carries on from turn to turn. A tree here includes its seed and settings. It holds even if the real hidden cards decide the order and repeats of any list of moves, or the ids of the view and its deals. That your game doesn't peek is up to you.
 - A move is only played in a deal that has just listed it as legal.
 - There's one deal at a time, and it isn't used after its release. When a search returns, with a move or an error, each of its deals has been released exactly once.
-- A playout that's abandoned or fails leaves the tree and its counts exactly as they were.
+- A playout that's abandoned or fails adds no node, and changes no count, mean score or scale. It does use up random numbers, and may steer the next playouts elsewhere. That this doesn't mislead the search is only tested.
 - If a search gives a move, it's one of the view's moves, and the alternatives have all of those and no others. The search asked for as many deals as you gave it playouts, and `finished` is the number that reached the end of the game.
 - A search ends, even in a game that could go on forever, as long as each call to your game returns. It leaves the settings as they were.
-- Each step of a playout in the tree notes as legal just the moves that its deal listed, less any that the view lacks at the first step. Counting a step leaves every other move's statistics alone. That the right steps are counted at the right nodes is only tested.
+- Each step of a playout in the tree notes as legal just the moves that its deal listed, less any that the view lacks at the first step. Counting a step leaves every other move's statistics alone, which at a node with many moves is checked on each lookup. That the right steps are counted at the right nodes is only tested.
 - `advance` keeps the settings and the random numbers, and if it returns false, it keeps nothing that was learned. It refuses just an unknown side, and then changes nothing.
 
 The compiler also checks that a search reaches nothing but your game, and that making or advancing a tree reaches nothing at all. So the library has no clock or randomness of its own beyond the seed.
 
 ## What's only tested
-- That a search gives a move at all when the game is sound, and how good the move is.
-- Which moves a search tries, what a finished playout adds to the counts, including availability, how the alternatives are ranked, and which lines `advance` keeps. Whole searches are compared with a plain model, on games with random rules.
+- That a search gives a move at all when the game is sound, and how good the move is. Small games are compared with best play, whichever of their playouts are abandoned.
+- Which moves a search tries, what a finished playout adds to the counts, including availability, how the alternatives are ranked, and which lines and scores `advance` keeps. Whole searches are compared with a plain model, on games with random rules.
 - All of the C++ wrapper: that it passes on seeds, settings, moves and scores unchanged, its defaults, and that it destroys each deal before it asks for the next. So are exceptions, threads, a search inside another, and releasing the live deal when memory runs out.
 - That other hidden cards give the same move and statistics through the wrapper, over whole games of whist with a reused tree. One of that test's views lets the real cards decide the order and repeats of its moves, and one that really peeks shows that the test can tell.
 

@@ -66,7 +66,8 @@ class Deal {
   // Makes one of the moves that were just listed. Return false to abandon the playout.
   virtual bool play(Move move) = 0;
 
-  // A side's final score, on any scale where more is better.
+  // A side's final score, on any scale where more is better. One huge score hides the differences
+  // between the rest.
   virtual double score(int side) const = 0;
 };
 
@@ -131,7 +132,8 @@ class Error : public std::runtime_error {
 };
 
 // One player's search tree. Don't share it between players, since it's built on one player's cards.
-// Different trees can be used on different threads at once.
+// Different trees can be used on different threads at once, but each by only one at a time, even
+// for `size`. Don't cancel or exit a thread inside a search, which aborts the program. Throw instead.
 //
 // If the library runs out of memory, it throws std::bad_alloc, and the tree is lost.
 class Tree {

@@ -109,7 +109,7 @@ struct View : nopeek::View {
     hands[table.to_play] = hand;
     room[table.to_play] = 0;
 
-    // The cards that fewest players could hold are placed first, which makes dead ends rare.
+    // The cards that fewest players could hold are placed first, which avoids most dead ends.
     for (int lacking = 3; lacking >= 0; lacking--) {
       for (Card card : unseen) {
         if (count_lacking(card) == lacking && !place(card, hands, room, dice)) return nullptr;
