@@ -144,6 +144,39 @@ void other_hidden_cards_give_the_same_move() {
   EXPECT(different_deals > 100 && different_lists > 80 && cheats_noticed > 80);
 }
 
+// A saved game has to replay after an upgrade. This sums up every decision in ten hands, as they were
+// before the library had weights or estimates. The low move limit abandons some of the playouts.
+void a_game_without_weights_or_estimates_plays_as_it_always_has() {
+  std::uint64_t digest = 0;
+  auto note = [&](std::uint64_t value) { digest = nopeek::Dice(digest ^ value).next(); };
+  for (int seed = 0; seed < 10; seed++) {
+    nopeek::Dice dice(seed);
+    Game game = new_game(dice);
+    Tree tree(2, seed, {0.7, 48});
+    while (!game.is_over()) {
+      Move move = any_move(game, dice);
+      if (game.table.to_play == 0) {
+        try {
+          const auto decision = tree.search(View(game), 300);
+          move = decision.move;
+          for (auto count : {move, decision.finished, decision.abandoned}) note(count);
+          for (const auto &option : decision.alternatives) {
+            for (auto count : {option.move, option.visits, option.available}) note(count);
+            note(std::uint64_t(option.mean_score * 0x1p56));
+          }
+        } catch (const nopeek::Error &error) {
+          note(std::uint64_t(error.problem()));
+        }
+      }
+
+      tree.advance(game.side(), move);
+      game.play(move);
+    }
+  }
+
+  EXPECT(digest == 0x788fa9480d9bb669);
+}
+
 // Each deal is played from both sides of the table, so an equal opponent would leave us 6.5 tricks.
 double mean_tricks_against(Move (*opponent)(const Game &, nopeek::Dice &)) {
   const int deals = 100;
@@ -170,6 +203,7 @@ double mean_tricks_against(Move (*opponent)(const Game &, nopeek::Dice &)) {
 }  // namespace
 
 int main() {
+  a_game_without_weights_or_estimates_plays_as_it_always_has();
   other_hidden_cards_give_the_same_move();
   const double against_chance = mean_tricks_against(any_move);
   const double against_beginners = mean_tricks_against(beginners_move);
