@@ -16,8 +16,8 @@ None.
 10. **An estimate never replaces a real result.**
 
 ## Other rules that a user would notice
-- Beyond the tree, moves are drawn in proportion to the deal's weights, independently of its dice. Chances are even if it gives none, or all are 0. Inside the tree, it isn't asked for any.
-- Weights are asked for even when a move is forced. One that's negative or not finite ends the search with `bad_weights`, and so does the wrong number of them. Negative zero is 0.
+- Beyond the tree, moves are drawn in proportion to the deal's weights, independently of its dice. Chances are even if it has none, or all are 0. Inside the tree, it isn't asked for any. A deal says just once whether it has weights, so that one without them costs nothing.
+- Weights are asked for even when a move is forced. One that's negative or not finite ends the search with `bad_weights`. Negative zero is 0.
 - With a look-ahead, a deal is asked for an estimate once it has made that many moves beyond the tree, and again after each move for as long as it declines. It's also asked at `max_moves`. With no look-ahead it's never asked, and a negative one is `bad_settings`.
 - An estimate counts just as final scores do, and is checked as they are. A deal that isn't over has to have a side and a move, even where it's about to be estimated.
 - A playout is abandoned if the game finds no deal or gives up on a move, or if it reaches `max_moves` and gets no estimate. Any other is *counted*, and a move is judged only by those.

@@ -31,6 +31,8 @@ SmallGame is Game {
     :over([F64(ending.points), -F64(ending.points)])
   }
 
+  fn weigh(self, _deal: DealId, _moves: [Move]) -> Game.weigh { :unweighted }
+
   fn play(edit self, _deal: DealId, move: Move) -> Game.play {
     @played.push(move)
     if @ending() is some(ending) and @quarter >= ending.finishes_in { :abandoned } else { :played }

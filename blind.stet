@@ -10,12 +10,17 @@ spec type DealAnswer = dealt | abandoned | failed
 spec data Script {
   deals: SpecMap<u64, DealAnswer>,
   turns: SpecMap<Position, Game.turn>,
+  weights: SpecMap<(Position, [Move]), Game.weigh>,
   plays: SpecMap<Position, Game.play>,
 }
 
 spec fn Script.deal(self, seed: u64) -> DealAnswer { @deals.get(seed) else :failed }
 spec fn Script.turn(self, position: Position) -> Game.turn { @turns.get(position) else :failed }
 spec fn Script.play(self, position: Position) -> Game.play { @plays.get(position) else :failed }
+
+spec fn Script.weigh(self, position: Position, moves: [Move]) -> Game.weigh {
+  @weights.get((position, moves)) else :failed
+}
 
 spec fn without_id(answer: Game.deal) -> DealAnswer {
   match answer {
@@ -31,6 +36,9 @@ spec fn game_follows(script: Script) -> Bool {
   (every Game.deal(_, seed) returned answer { without_id(answer) == script.deal(seed) })
     and (every Imagined.turn(deal) returned answer {
       identical(answer, script.turn(deal.position))
+    })
+    and (every Imagined.weigh(deal, moves) returned answer {
+      identical(answer, script.weigh(deal.position, moves))
     })
     and every Imagined.play(deal, _) returned answer { answer == script.play(deal.position) }
 }
@@ -103,18 +111,26 @@ spec fn Searcher.blind_playout(
 ) -> Outcome<Playout>? {
   decreases @settings.max_moves - playout.played
 
-  match script.turn(position) {
-    :to_move(choice) => match try @after_choosing(playout, start, choice) {
-      :gave((next, some(move))) => match script.play(position.after_move(move)) {
-        :played => @blind_playout(script, position.after_move(move), start, next)
-        :abandoned => :gave(next)
-        :failed => :failed(:game_failed)
-      }
-      :gave((next, none)) => :gave(next)
-      :failed(problem) => :failed(problem)
+  listed = match script.turn(position) {
+    :to_move(choice) => choice
+    :over(scores) => return @after_ending(playout, scores)
+    :failed => return :failed(:game_failed)
+  }
+
+  choice = match try @after_checking(playout, start, listed) {
+    :gave(allowed) => allowed
+    :failed(problem) => return :failed(problem)
+  }
+
+  if playout.played >= @settings.max_moves { return :gave(playout) }
+  answer = if playout.is_unweighted { :unweighted } else { script.weigh(position, choice.moves) }
+  match try @after_choosing(playout, choice, answer) {
+    :gave((next, move)) => match script.play(position.after_move(move)) {
+      :played => @blind_playout(script, position.after_move(move), start, next)
+      :abandoned => :gave(next)
+      :failed => :failed(:game_failed)
     }
-    :over(scores) => @after_ending(playout, scores)
-    :failed => :failed(:game_failed)
+    :failed(problem) => :failed(problem)
   }
 }
 
@@ -136,13 +152,27 @@ fn Searcher.after_draw(take self) -> (Searcher, u64, Playout)? {
   (self, seed, playout)
 }
 
+fn Searcher.after_checking(
+  self,
+  playout: Playout,
+  start: Start,
+  listed: Choice,
+) -> Outcome<Choice>? {
+  choice = @allowed(playout, start, listed) catch problem { return :failed(problem) }
+  :gave(choice)
+}
+
 fn Searcher.after_choosing(
   self,
   take playout: Playout,
-  start: Start,
   choice: Choice,
-) -> Outcome<(Playout, Move?)>? {
-  move = @next_move(edit playout, start, choice) catch problem { return :failed(problem) }
+  answer: Game.weigh,
+) -> Outcome<(Playout, Move)>? {
+  move = match playout.node {
+    some(here) => @move_in_tree(edit playout, here, choice)
+    none => playout.move_beyond_tree(choice.moves, answer) catch problem { return :failed(problem) }
+  }
+
   :gave((playout, move))
 }
 

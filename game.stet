@@ -18,6 +18,10 @@ pub port Game {
   // Says who is to move, or else each side's final score, where more is better.
   turn(deal: DealId) -> to_move(Choice) | over(List<F64>) | failed
 
+  // Gives a weight to each of the moves that were just listed, which are passed from the lowest
+  // code to the highest, with no repeats. A deal that's `unweighted` isn't asked again.
+  weigh(deal: DealId, moves: [Move]) -> weighed(List<F64>) | unweighted | failed
+
   play(deal: DealId, move: Move) -> played | abandoned | failed
 
   // Each deal is released before the next is asked for. A call that runs out of memory stops where
@@ -31,6 +35,7 @@ pub table Problem   | message: Str {
   no_moves          | "a side is to move, but has no legal moves"
   deal_does_not_fit | "a deal doesn't begin with this player to make one of its moves"
   bad_scores        | "a finished game must have one finite score for each side"
+  bad_weights       | "a deal that weighs its moves must give each one a finite weight, from 0 up"
   game_failed       | "the game stopped the search"
   nothing_finished  | "no playout has finished for any of the moves, so there's none to recommend"
 }

@@ -45,6 +45,15 @@ pub fn Imagined.turn(self) -> Game.turn {
   }
 }
 
+pub fn Imagined.weigh(self, moves: [Move]) -> Game.weigh {
+  claim Game.weigh.calls.size == 1
+  claim any Game.weigh(asked, listed) returned answer {
+    asked == @id and listed == moves and identical(answer, result)
+  }
+
+  Game.weigh(@id, moves)
+}
+
 pub fn Imagined.play(edit self, move: Move) -> Game.play {
   claim Game.play.calls.size == 1
   claim any Game.play(asked, made) returned answer {

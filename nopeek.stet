@@ -8,10 +8,18 @@ import ./imagined { Imagined, Position, imagine, in_order }
 import ./policy
 import ./scale { Scale }
 import ./tree { Move, Side, Statistics, Step, Tree }
+import ./weights
 
 // Only a search reaches the game, so its claims cover every call that the library makes.
 claim never uses Game except [Searcher.search]
-claim never uses Game except [imagine, Imagined.turn, Imagined.play, Imagined.release]
+
+claim never uses Game except [
+  imagine,
+  Imagined.turn,
+  Imagined.weigh,
+  Imagined.play,
+  Imagined.release,
+]
 
 pub data Settings {
   // How many players or teams have a score of their own.
@@ -61,6 +69,9 @@ data Playout {
   // Its steps in the tree, and where they lead, which is none once it has left the tree.
   line: List<Step> = [],
   node: tree.NodeId? = tree.root,
+
+  // The deal has said that it has no weights. Asking at every move would slow whist by a tenth.
+  is_unweighted: Bool = false,
 
   // These are none unless it has reached the end of the game.
   scores: List<F64>? = none,
@@ -116,6 +127,7 @@ export fn Searcher.search(edit self, view: ViewId, player: Choice, playouts: Siz
   // One deal is live at a time. Only that one is used or released, and none is left at the end.
   claim before Game.deal(_, _) { live_deals() == 0 }
   claim before Game.turn(deal) { is_live(deal) }
+  claim before Game.weigh(deal, _) { is_live(deal) }
   claim before Game.play(deal, _) { is_live(deal) }
   claim before Game.release(deal) { is_live(deal) }
   claim live_deals() == 0
@@ -271,10 +283,19 @@ fn Searcher.play_out(self, edit deal: Imagined, start: Start, take playout: Play
       }
     }
 
-    move = match deal.turn() {
-      :to_move(choice) => @next_move(edit playout, start, choice) else return playout
+    choice = match deal.turn() {
+      :to_move(listed) => @allowed(playout, start, listed)
       :over(scores) => return @ended(playout, scores)
       :failed => fail :game_failed
+    }
+
+    if playout.played >= @settings.max_moves { return playout }
+    move = match playout.node {
+      some(here) => @move_in_tree(edit playout, here, choice)
+      none => {
+        answer = if playout.is_unweighted { :unweighted } else { deal.weigh(choice.moves) }
+        playout.move_beyond_tree(choice.moves, answer)
+      }
     }
 
     match deal.play(move) {
@@ -285,20 +306,15 @@ fn Searcher.play_out(self, edit deal: Imagined, start: Start, take playout: Play
   }
 }
 
-// Follows the tree as far as one move that's new to it, and then plays at random. Returns none if
-// the playout has gone on too long.
-fn Searcher.next_move(self, edit playout: Playout, start: Start, take choice: Choice) -> Move?
+// Checks a deal's turn, and returns the moves that the playout may choose from.
+fn Searcher.allowed(self, playout: Playout, start: Start, take choice: Choice) -> Choice
     fails Problem {
-  // A step in the tree notes just the moves that this deal listed. At the root, the player has to
-  // have them too.
-  claim if succeeds and result is some(move) and (old playout).node is not none {
-    playout.line.last() is some(step)
-      and playout.line == (old playout).line + [step]
-      and (step.side, step.move) == (choice.side, move)
-      and every other: Move {
-        step.legal.has(other)
-          == (choice.moves.has(other) and ((old playout).played > 0 or start.moves.has(other)))
-      }
+  // They're just the moves that this deal listed. At the root, the player has to have them too.
+  claim if succeeds {
+    result.side == choice.side and every move: Move {
+      result.moves.has(move)
+        == (choice.moves.has(move) and (playout.played > 0 or start.moves.has(move)))
+    }
   }
 
   check(choice, @settings.sides)
@@ -307,14 +323,37 @@ fn Searcher.next_move(self, edit playout: Playout, start: Start, take choice: Ch
     if choice.side != start.side or choice.moves.is_empty() { fail :deal_does_not_fit }
   }
 
-  if playout.played >= @settings.max_moves { return none }
-  playout.played += 1
-  here = playout.node else return choice.moves[playout.rng.below(choice.moves.size)]
+  choice
+}
+
+// Takes a step from a node. If that move is new to the tree, the playout is then beyond it.
+fn Searcher.move_in_tree(
+  self,
+  edit playout: Playout,
+  here: tree.NodeId,
+  take choice: Choice,
+) -> Move {
+  // The step notes as legal just the moves that were allowed.
+  claim playout.line.last() is some(step)
+    and playout.line == (old playout).line + [step]
+    and (step.side, step.move) == (choice.side, result)
+    and step.legal == choice.moves
 
   move = @move_to_try(here, choice, edit playout.rng)
+  playout.played += 1
   playout.node = @tree.child(here, choice.side, move)
   playout.line.push(Step { side: choice.side, legal: choice.moves, move })
   move
+}
+
+fn Playout.move_beyond_tree(edit self, moves: [Move], answer: Game.weigh) -> Move fails Problem {
+  @played += 1
+  @is_unweighted = answer is :unweighted
+  match answer {
+    :weighed(given) => moves[weights.draw(moves.size, given, edit @rng)]
+    :unweighted => moves[@rng.below(moves.size)]
+    :failed => fail :game_failed
+  }
 }
 
 fn Searcher.ended(self, take playout: Playout, take scores: List<F64>) -> Playout fails Problem {

@@ -48,6 +48,8 @@ FakeGame is Game {
     :to_move(Choice { side, moves: if @lists_backward { moves.reversed() + moves } else { moves } })
   }
 
+  fn weigh(self, _deal: DealId, _moves: [Move]) -> Game.weigh { :unweighted }
+
   fn play(edit self, deal: DealId, move: Move) -> Game.play {
     edit state = @live[deal]
     depth = state.depth
@@ -397,4 +399,27 @@ test "a move that was abandoned last turn isn't avoided in this one" {
   expect searcher.detours.avoids(tree.root, 0, 1)
   _ = searcher.advance(0, 1)
   expect not searcher.detours.avoids(tree.root, 0, 1)
+}
+
+test "a deal is only asked for weights beyond the tree, and not again if it has none"
+    with Game = fake(["a1 b2 a3 b4 = 1 0"]) {
+  var searcher = Searcher.new(usual)
+  Game.weigh.answer_next(:weighed([1.0]))
+  _ = searcher.think([1], 4)
+  expect Game.weigh.calls.map(call => call.args.moves[0]) == [2, 3, 3, 4]
+}
+
+test "a bad weight or a failure to weigh ends the search, and the deal is released"
+    with Game = fake(["a1 b1 = 1 0"]) {
+  (answer, problem) = each(
+    (Game.weigh.weighed([-1.0]), Problem.bad_weights),
+    (Game.weigh.weighed([]), Problem.bad_weights),
+    (Game.weigh.failed, Problem.game_failed),
+  )
+
+  var searcher = Searcher.new(usual), reported: Problem? = none
+  Game.weigh.answer_next(answer)
+  _ = searcher.think([1]) catch e { reported = e }
+  expect reported == problem and searcher.size() == 1
+  expect Game.dealt == 1 and Game.live.is_empty()
 }

@@ -97,6 +97,8 @@ pub RandomGame is Game {
     :over(scores)
   }
 
+  fn weigh(self, _deal: DealId, _moves: [Move]) -> Game.weigh { :unweighted }
+
   fn play(edit self, deal: DealId, move: Move) -> Game.play {
     choice = @choice(@playouts[Int(deal ^ @secret)])
     edit playout = @playouts[Int(deal ^ @secret)]

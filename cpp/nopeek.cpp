@@ -17,10 +17,11 @@ struct Search {
 
   // Owning it here releases it even if the library stops for lack of memory.
   std::unique_ptr<Deal> deal{};
+  bool has_weights = false;
 
   // These are lent to the library, which copies them before it asks anything else.
   std::vector<Move> moves{};
-  std::vector<double> scores{};
+  std::vector<double> scores{}, weights{};
 
   std::exception_ptr thrown{};
 
@@ -59,6 +60,7 @@ Answer answer_of(std::uint8_t kind) {
     case nopeek_Problem_no_moves: throw Error(Problem::no_moves, message);
     case nopeek_Problem_deal_does_not_fit: throw Error(Problem::deal_does_not_fit, message);
     case nopeek_Problem_bad_scores: throw Error(Problem::bad_scores, message);
+    case nopeek_Problem_bad_weights: throw Error(Problem::bad_weights, message);
     case nopeek_Problem_nothing_finished: throw Error(Problem::nothing_finished, message);
   }
 
@@ -164,9 +166,11 @@ nopeek_Deal nopeek_Game_deal(std::uint64_t view, std::uint64_t seed) {
   Search &search = search_at(view);
   return search.guard(answer_of<nopeek_Deal>(nopeek_Deal_failed), [&] {
     Dice dice(seed);
-    search.deal = search.view.deal(dice);
-    if (!search.deal) return answer_of<nopeek_Deal>(nopeek_Deal_abandoned);
+    auto deal = search.view.deal(dice);
+    if (!deal) return answer_of<nopeek_Deal>(nopeek_Deal_abandoned);
 
+    search.has_weights = deal->has_playout_weights();
+    search.deal = std::move(deal);
     auto answer = answer_of<nopeek_Deal>(nopeek_Deal_dealt);
     answer.dealt = id_of(search);
     return answer;
@@ -189,6 +193,22 @@ nopeek_Turn nopeek_Game_turn(std::uint64_t id) {
     deal.list_moves(search.moves);
     auto answer = answer_of<nopeek_Turn>(nopeek_Turn_to_move);
     answer.to_move = {deal.side(), {search.moves.data(), search.moves.size(), 0}};
+    return answer;
+  });
+}
+
+nopeek_Weigh nopeek_Game_weigh(std::uint64_t id, nopeek_IntSlice moves) {
+  Search &search = search_at(id);
+  return search.guard(answer_of<nopeek_Weigh>(nopeek_Weigh_failed), [&] {
+    if (!search.has_weights) return answer_of<nopeek_Weigh>(nopeek_Weigh_unweighted);
+
+    search.weights.clear();
+    for (std::size_t at = 0; at < moves.size; at++) {
+      search.weights.push_back(search.deal->playout_weight(moves.data[at]));
+    }
+
+    auto answer = answer_of<nopeek_Weigh>(nopeek_Weigh_weighed);
+    answer.weighed = {search.weights.data(), search.weights.size(), 0};
     return answer;
   });
 }

@@ -69,6 +69,14 @@ class Deal {
   // A side's final score, on any scale where more is better. One huge score hides the differences
   // between the rest.
   virtual double score(int side) const = 0;
+
+  // To guide playouts, override both of these. The first is asked once, as soon as the deal is made.
+  virtual bool has_playout_weights() const { return false; }
+
+  // Once a playout has made a move that's new to the tree, it's *beyond the tree*, and its moves are
+  // drawn in proportion to their weights. This is then asked once for each move that was just
+  // listed. Any finite weight from 0 up will do. If all are 0, chances are even.
+  virtual double playout_weight(Move) const { return 1; }
 };
 
 // What the player who is to move knows. Keep the real hidden cards out of it.
@@ -118,6 +126,7 @@ enum class Problem {
   nothing_finished,
   tree_is_busy,  // It was called from inside its own search.
   tree_is_lost,  // It has been moved from, or an earlier call ran out of memory.
+  bad_weights,   // A weight is negative, or isn't finite.
 };
 
 class Error : public std::runtime_error {

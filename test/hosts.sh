@@ -23,6 +23,11 @@ test_wrapper() {
   "$out/wrapper"
 }
 
+test_guidance() {
+  build guidance "$checked" cpp/tests/guidance.cpp
+  "$out/guidance"
+}
+
 test_whist() {
   build whist -O2 -Iexamples cpp/tests/whist.cpp
   "$out/whist"
@@ -45,7 +50,7 @@ With a 5, bet." ]
 }
 
 running=
-for name in wrapper whist large examples; do
+for name in wrapper guidance whist large examples; do
   "test_$name" &
   running="$running $!"
 done

@@ -23,3 +23,14 @@ inline bool same_counts(const nopeek::Decision &a, const nopeek::Decision &b) {
   return a.move == b.move && std::equal(a.alternatives.begin(), a.alternatives.end(),
                                         b.alternatives.begin(), b.alternatives.end(), is_same);
 }
+
+template <class Call>
+bool fails_with(nopeek::Problem problem, Call call) {
+  try {
+    call();
+  } catch (const nopeek::Error &error) {
+    return error.problem() == problem;
+  }
+
+  return false;
+}

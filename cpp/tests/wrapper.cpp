@@ -108,17 +108,6 @@ struct Extremes : nopeek::View, nopeek::Deal {
   }
 };
 
-template <class Call>
-bool fails_with(Problem problem, Call call) {
-  try {
-    call();
-  } catch (const nopeek::Error &error) {
-    return error.problem() == problem;
-  }
-
-  return false;
-}
-
 void a_search_reports_each_alternative() {
   Gamble view;
   const auto decision = Tree(2, 7).search(view, 2000);
