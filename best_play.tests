@@ -32,6 +32,7 @@ SmallGame is Game {
   }
 
   fn weigh(self, _deal: DealId, _moves: [Move]) -> Game.weigh { :unweighted }
+  fn estimate(self, _deal: DealId) -> Game.estimate { :declined }
 
   fn play(edit self, _deal: DealId, move: Move) -> Game.play {
     @played.push(move)

@@ -11,6 +11,7 @@ spec data Script {
   deals: SpecMap<u64, DealAnswer>,
   turns: SpecMap<Position, Game.turn>,
   weights: SpecMap<(Position, [Move]), Game.weigh>,
+  estimates: SpecMap<Position, Game.estimate>,
   plays: SpecMap<Position, Game.play>,
 }
 
@@ -20,6 +21,10 @@ spec fn Script.play(self, position: Position) -> Game.play { @plays.get(position
 
 spec fn Script.weigh(self, position: Position, moves: [Move]) -> Game.weigh {
   @weights.get((position, moves)) else :failed
+}
+
+spec fn Script.estimate(self, position: Position) -> Game.estimate {
+  @estimates.get(position) else :failed
 }
 
 spec fn without_id(answer: Game.deal) -> DealAnswer {
@@ -40,6 +45,9 @@ spec fn game_follows(script: Script) -> Bool {
     and (every Imagined.weigh(deal, moves) returned answer {
       identical(answer, script.weigh(deal.position, moves))
     })
+    and (every Imagined.estimate(deal) returned answer {
+      identical(answer, script.estimate(deal.position))
+    })
     and every Imagined.play(deal, _) returned answer { answer == script.play(deal.position) }
 }
 
@@ -56,7 +64,7 @@ spec fn Searcher.blind_search(
   playouts: Size,
 ) -> Run<Decision>? {
   match try start_for(player, @settings.sides) {
-    :gave(start) => @blind_rest(script, player, start, playouts, 0, 0)
+    :gave(start) => @blind_rest(script, player, start, playouts, 0, Tally {})
     :failed(problem) => Run { searcher: self, outcome: :failed(problem) }
   }
 }
@@ -68,24 +76,24 @@ spec fn Searcher.blind_rest(
   start: Start,
   playouts: Size,
   done: Size,
-  finished: Size,
+  tally: Tally,
 ) -> Run<Decision>? {
-  require finished <= done <= playouts
+  require done <= playouts
   decreases playouts - done
 
   if done == playouts {
-    return Run { searcher: self, outcome: try @decided(player, finished, playouts - finished) }
+    return Run { searcher: self, outcome: try @decided(player, tally) }
   }
 
   run = try @blind_deal(script, start)
   match run.outcome {
-    :gave(counted) =>
-      run.searcher.blind_rest(script, player, start, playouts, done + 1, finished + Int(counted))
+    :gave(fate) =>
+      run.searcher.blind_rest(script, player, start, playouts, done + 1, try tallied(tally, fate))
     :failed(problem) => Run { searcher: run.searcher, outcome: :failed(problem) }
   }
 }
 
-spec fn Searcher.blind_deal(self, script: Script, start: Start) -> Run<Bool>? {
+spec fn Searcher.blind_deal(self, script: Script, start: Start) -> Run<Fate>? {
   opaque
 
   (searcher, seed, fresh) = try @after_draw()
@@ -93,11 +101,11 @@ spec fn Searcher.blind_deal(self, script: Script, start: Start) -> Run<Bool>? {
     :dealt => match try searcher.blind_playout(script, Position { seed, moves: [] }, start, fresh) {
       :gave(playout) => Run {
         searcher: try searcher.after_learning(playout),
-        outcome: :gave(playout.scores is not none),
+        outcome: :gave(playout.fate()),
       }
       :failed(problem) => Run { searcher, outcome: :failed(problem) }
     }
-    :abandoned => Run { searcher, outcome: :gave(false) }
+    :abandoned => Run { searcher, outcome: :gave(:abandoned) }
     :failed => Run { searcher, outcome: :failed(:game_failed) }
   }
 }
@@ -113,13 +121,21 @@ spec fn Searcher.blind_playout(
 
   listed = match script.turn(position) {
     :to_move(choice) => choice
-    :over(scores) => return @after_ending(playout, scores)
+    :over(scores) => return @after_ending(playout, scores, false)
     :failed => return :failed(:game_failed)
   }
 
   choice = match try @after_checking(playout, start, listed) {
     :gave(allowed) => allowed
     :failed(problem) => return :failed(problem)
+  }
+
+  if @wants_estimate(playout) {
+    match script.estimate(position) {
+      :estimated(scores) => return @after_ending(playout, scores, true)
+      :declined => {}
+      :failed => return :failed(:game_failed)
+    }
   }
 
   if playout.played >= @settings.max_moves { return :gave(playout) }
@@ -142,8 +158,10 @@ fn start_for(player: Choice, sides: Int) -> Outcome<Start>? {
   :gave(start)
 }
 
-fn Searcher.decided(self, player: Choice, finished: Size, abandoned: Size) -> Outcome<Decision>? {
-  decision = @decide(player, finished, abandoned) catch problem { return :failed(problem) }
+fn tallied(tally: Tally, fate: Fate) -> Tally? { tally.plus(fate) }
+
+fn Searcher.decided(self, player: Choice, tally: Tally) -> Outcome<Decision>? {
+  decision = @decide(player, tally) catch problem { return :failed(problem) }
   :gave(decision)
 }
 
@@ -176,8 +194,13 @@ fn Searcher.after_choosing(
   :gave((playout, move))
 }
 
-fn Searcher.after_ending(self, playout: Playout, scores: List<F64>) -> Outcome<Playout>? {
-  ended = @ended(playout, scores) catch problem { return :failed(problem) }
+fn Searcher.after_ending(
+  self,
+  playout: Playout,
+  scores: List<F64>,
+  is_estimate: Bool,
+) -> Outcome<Playout>? {
+  ended = @ended(playout, scores, is_estimate) catch problem { return :failed(problem) }
   :gave(ended)
 }
 

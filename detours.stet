@@ -1,6 +1,6 @@
 // An abandoned playout changes no counts, so the counts would send the next one the same way. One
 // move that's always abandoned would then use up the whole search. These are the moves to steer
-// around until a playout finishes.
+// around until a playout is counted.
 import ./tree { Move, NodeId, Side, Step, Tree }
 
 // A move at one point of the game, whether or not it's in the tree yet.
@@ -35,8 +35,8 @@ pub fn Detours.note_abandoned(edit self, counts: Tree, line: [Step]) {
   }
 }
 
-// Gives every move another chance, and ends the streaks along a line that has finished.
-pub fn Detours.note_finished(edit self, counts: Tree, line: [Step]) {
+// Gives every move another chance, and ends the streaks along a line that has been counted.
+pub fn Detours.note_counted(edit self, counts: Tree, line: [Step]) {
   @avoided.clear()
   if @streaks.is_empty() { return }
 
@@ -48,7 +48,7 @@ pub fn Detours.note_finished(edit self, counts: Tree, line: [Step]) {
 }
 
 // A detour makes a side play a worse move, which is then counted for every move before it. So a
-// move is only avoided once it has been abandoned more times in a row than it has ever finished.
+// move is only avoided once it has been abandoned more times in a row than it has visits.
 fn Detours.is_dead_end(self, counts: Tree, branch: Branch) -> Bool {
   (node, side, move) = branch
   child = counts.child(node, side, move) else return true

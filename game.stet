@@ -22,6 +22,9 @@ pub port Game {
   // code to the highest, with no repeats. A deal that's `unweighted` isn't asked again.
   weigh(deal: DealId, moves: [Move]) -> weighed(List<F64>) | unweighted | failed
 
+  // Estimates each side's final score, in a game that isn't over.
+  estimate(deal: DealId) -> estimated(List<F64>) | declined | failed
+
   play(deal: DealId, move: Move) -> played | abandoned | failed
 
   // Each deal is released before the next is asked for. A call that runs out of memory stops where
@@ -30,12 +33,12 @@ pub port Game {
 }
 
 pub table Problem   | message: Str {
-  bad_settings      | "sides and max_moves must be at least 1, and exploration finite and above 0"
+  bad_settings      | "sides and max_moves must be 1 or more, look_ahead 0 or more, and exploration finite and above 0"
   unknown_side      | "a side is negative, or isn't below the number of sides"
   no_moves          | "a side is to move, but has no legal moves"
   deal_does_not_fit | "a deal doesn't begin with this player to make one of its moves"
-  bad_scores        | "a finished game must have one finite score for each side"
+  bad_scores        | "a finished game or an estimate must have one finite score for each side"
   bad_weights       | "a deal that weighs its moves must give each one a finite weight, from 0 up"
   game_failed       | "the game stopped the search"
-  nothing_finished  | "no playout has finished for any of the moves, so there's none to recommend"
+  nothing_finished  | "no move has a finished or estimated playout, so there's none to recommend"
 }

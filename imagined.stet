@@ -54,6 +54,13 @@ pub fn Imagined.weigh(self, moves: [Move]) -> Game.weigh {
   Game.weigh(@id, moves)
 }
 
+pub fn Imagined.estimate(self) -> Game.estimate {
+  claim Game.estimate.calls.size == 1
+  claim any Game.estimate(asked) returned answer { asked == @id and identical(answer, result) }
+
+  Game.estimate(@id)
+}
+
 pub fn Imagined.play(edit self, move: Move) -> Game.play {
   claim Game.play.calls.size == 1
   claim any Game.play(asked, made) returned answer {

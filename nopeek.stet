@@ -17,6 +17,7 @@ claim never uses Game except [
   imagine,
   Imagined.turn,
   Imagined.weigh,
+  Imagined.estimate,
   Imagined.play,
   Imagined.release,
 ]
@@ -29,8 +30,12 @@ pub data Settings {
   // The weight of trying neglected moves, against scores that are scaled from 0 to 1.
   exploration: F64,
 
-  // A playout that needs more moves than this is abandoned, since some games can go on forever.
+  // A playout that needs more moves than this is cut off, since some games can go on forever.
   max_moves: Int,
+
+  // How many moves a playout makes beyond the tree before its deal is asked for an estimate. If
+  // this is none, it's never asked.
+  look_ahead: Int? = none,
 }
 
 pub data Decision {
@@ -39,8 +44,9 @@ pub data Decision {
   // Each of the player's moves, from best to worst. The first is `move`.
   alternatives: List<Statistics>,
 
-  // How many of this search's playouts were counted, and how many weren't.
+  // How many of this search's playouts ended in each way.
   finished: Size,
+  estimated: Size,
   abandoned: Size,
 }
 
@@ -73,14 +79,33 @@ data Playout {
   // The deal has said that it has no weights. Asking at every move would slow whist by a tenth.
   is_unweighted: Bool = false,
 
-  // These are none unless it has reached the end of the game.
+  // These are none unless it has reached the end of the game, or been estimated.
   scores: List<F64>? = none,
+  is_estimate: Bool = false,
+}
+
+type Fate = finished | estimated | abandoned
+
+fn Playout.fate(self) -> Fate {
+  if @scores is none { :abandoned } else if @is_estimate { :estimated } else { :finished }
+}
+
+// How many of a search's playouts have met each fate.
+data Tally { finished: Size = 0, estimated: Size = 0, abandoned: Size = 0 }
+
+fn Tally.plus(self, fate: Fate) -> Tally {
+  match fate {
+    :finished => Tally { ..self, finished: @finished + 1 }
+    :estimated => Tally { ..self, estimated: @estimated + 1 }
+    :abandoned => Tally { ..self, abandoned: @abandoned + 1 }
+  }
 }
 
 export fn Searcher.new(settings: Settings) -> Searcher fails Problem uses nothing {
   sides = Size.of(settings.sides) else fail :bad_settings
   if sides < 1 or settings.max_moves < 1 { fail :bad_settings }
   if not (settings.exploration.is_finite() and settings.exploration > 0.0) { fail :bad_settings }
+  if settings.look_ahead is some(moves) and moves < 0 { fail :bad_settings }
 
   scales = List.filled(sides, Scale.new())
   Searcher {
@@ -93,7 +118,7 @@ export fn Searcher.new(settings: Settings) -> Searcher fails Problem uses nothin
 }
 
 // Runs more playouts, each in a new deal, and recommends one of the player's real moves. If this
-// fails, the playouts that had finished stay in the tree.
+// fails, the playouts that had been counted stay in the tree.
 export fn Searcher.search(edit self, view: ViewId, player: Choice, playouts: Size) -> Decision
     fails Problem uses Game {
   // No peeking. Two searches from the same searcher, whose games follow the same script, give the
@@ -128,6 +153,7 @@ export fn Searcher.search(edit self, view: ViewId, player: Choice, playouts: Siz
   claim before Game.deal(_, _) { live_deals() == 0 }
   claim before Game.turn(deal) { is_live(deal) }
   claim before Game.weigh(deal, _) { is_live(deal) }
+  claim before Game.estimate(deal) { is_live(deal) }
   claim before Game.play(deal, _) { is_live(deal) }
   claim before Game.release(deal) { is_live(deal) }
   claim live_deals() == 0
@@ -139,35 +165,41 @@ export fn Searcher.search(edit self, view: ViewId, player: Choice, playouts: Siz
       and every move in player.moves { result.alternatives.any(option => option.move == move) }
   }
 
-  // Every playout is made and accounted for, and nothing is learned unless one reaches its end.
+  // Every playout is made and counted once, and nothing is learned unless one ends or is estimated.
   claim if succeeds {
-    Game.deal.calls.size == playouts and result.finished + result.abandoned == playouts
+    Game.deal.calls.size == playouts
+      and result.finished + result.estimated + result.abandoned == playouts
   }
 
-  claim if succeeds { result.finished == ended_playouts() }
+  claim if succeeds {
+    result.finished == ended_playouts() and result.estimated == estimates()
+  }
 
-  claim Game.turn returned :over(_) or @has_counts_of(old self)
+  claim Game.turn returned :over(_)
+    or Game.estimate returned :estimated(_)
+    or @has_counts_of(old self)
 
   first = in_order(player)
   start = Start.new(first, @settings.sides)
-  var finished = 0
+  var tally = Tally {}
   for done in 0..playouts {
-    invariant 0 <= finished <= done
-    invariant live_deals() == 0 and Game.deal.calls.size == done and ended_playouts() == finished
-    invariant finished > 0 or @has_counts_of(old self)
+    invariant tally.finished + tally.estimated + tally.abandoned == done
+    invariant live_deals() == 0 and Game.deal.calls.size == done
+    invariant ended_playouts() == tally.finished and estimates() == tally.estimated
+    invariant tally.finished + tally.estimated > 0 or @has_counts_of(old self)
     invariant every script: Script {
       if game_follows(script) {
         identical(
-          @blind_rest(script, first, start, playouts, done, finished),
+          @blind_rest(script, first, start, playouts, done, tally),
           (old self).blind_search(script, first, playouts),
         )
       }
     }
 
-    if @try_deal(view, start) { finished += 1 }
+    tally = tally.plus(@try_deal(view, start))
   }
 
-  @decide(first, finished, playouts - finished)
+  @decide(first, tally)
 }
 
 // Follows a move that was really made, by any side, and keeps what was learned about the play after
@@ -200,11 +232,11 @@ export fn Searcher.size(self) -> Size { @tree.size() }
 
 export fn explain(problem: Problem) -> Str { problem.message }
 
-fn Searcher.decide(self, player: Choice, finished: Size, abandoned: Size) -> Decision
-    fails Problem {
+fn Searcher.decide(self, player: Choice, tally: Tally) -> Decision fails Problem {
   alternatives = @alternatives(player)
   if alternatives[0].visits == 0 { fail :nothing_finished }
-  Decision { move: alternatives[0].move, alternatives, finished, abandoned }
+  Tally { finished, estimated, abandoned } = tally
+  Decision { move: alternatives[0].move, alternatives, finished, estimated, abandoned }
 }
 
 // Returns what's known about each of a side's moves at the root, from best to worst.
@@ -216,12 +248,12 @@ fn Searcher.alternatives(self, choice: Choice) -> List<Statistics> {
   policy.ranked(options, @scales[choice.side])
 }
 
-// Plays out one new deal, and returns whether it finished and was counted.
-fn Searcher.try_deal(edit self, view: ViewId, start: Start) -> Bool fails Problem {
+// Plays out one new deal, and counts it unless it's abandoned.
+fn Searcher.try_deal(edit self, view: ViewId, start: Start) -> Fate fails Problem {
   // A playout that's abandoned, for any reason, or that fails, changes no counts.
-  claim (succeeds and result) or @has_counts_of(old self)
-  claim if succeeds { ended_playouts() == Int(result) }
-  claim if Game.play returned :abandoned { succeeds and not result }
+  claim (succeeds and result != :abandoned) or @has_counts_of(old self)
+  claim if succeeds { is_only_ending(result) }
+  claim if Game.play returned :abandoned { succeeds and result == :abandoned }
 
   claim every script: Script {
     if game_follows(script) {
@@ -235,7 +267,7 @@ fn Searcher.try_deal(edit self, view: ViewId, start: Start) -> Bool fails Proble
   (seed, fresh) = @draw()
   var deal = match imagine(view, seed) {
     :dealt(dealt) => dealt
-    :abandoned => return false
+    :abandoned => return :abandoned
     :failed => fail :game_failed
   }
 
@@ -247,7 +279,7 @@ fn Searcher.try_deal(edit self, view: ViewId, start: Start) -> Bool fails Proble
 
   deal.release()
   @learn(playout)
-  playout.scores is not none
+  playout.fate()
 }
 
 // Returns a seed for the next deal, and a playout with random numbers of its own.
@@ -257,12 +289,12 @@ fn Searcher.draw(edit self) -> (u64, Playout) {
   (seed, Playout { rng })
 }
 
-// Plays a deal until it's over or abandoned. This only reads the searcher, so an abandoned playout
-// leaves nothing to undo.
+// Plays a deal until it's over, estimated or abandoned. This only reads the searcher, so an
+// abandoned playout leaves nothing to undo.
 fn Searcher.play_out(self, edit deal: Imagined, start: Start, take playout: Playout) -> Playout
     fails Problem {
   proved require playout.scores is none
-  claim if succeeds { ended_playouts() == Int(result.scores is not none) }
+  claim if succeeds { is_only_ending(result.fate()) }
   claim every script: Script {
     if game_follows(script) {
       @blind_playout(script, old deal.position, start, playout) is some(blind)
@@ -273,7 +305,7 @@ fn Searcher.play_out(self, edit deal: Imagined, start: Start, take playout: Play
 
   loop {
     decreases @settings.max_moves - playout.played
-    invariant playout.scores is none and ended_playouts() == 0
+    invariant playout.scores is none and is_only_ending(:abandoned)
     invariant every script: Script {
       if game_follows(script) {
         identical(
@@ -285,8 +317,16 @@ fn Searcher.play_out(self, edit deal: Imagined, start: Start, take playout: Play
 
     choice = match deal.turn() {
       :to_move(listed) => @allowed(playout, start, listed)
-      :over(scores) => return @ended(playout, scores)
+      :over(scores) => return @ended(playout, scores, is_estimate: false)
       :failed => fail :game_failed
+    }
+
+    if @wants_estimate(playout) {
+      match deal.estimate() {
+        :estimated(scores) => return @ended(playout, scores, is_estimate: true)
+        :declined => {}
+        :failed => fail :game_failed
+      }
     }
 
     if playout.played >= @settings.max_moves { return playout }
@@ -326,6 +366,12 @@ fn Searcher.allowed(self, playout: Playout, start: Start, take choice: Choice) -
   choice
 }
 
+fn Searcher.wants_estimate(self, playout: Playout) -> Bool {
+  look_ahead = @settings.look_ahead else return false
+  playout.played >= @settings.max_moves
+    or (playout.node is none and playout.played - playout.line.size >= look_ahead)
+}
+
 // Takes a step from a node. If that move is new to the tree, the playout is then beyond it.
 fn Searcher.move_in_tree(
   self,
@@ -356,22 +402,24 @@ fn Playout.move_beyond_tree(edit self, moves: [Move], answer: Game.weigh) -> Mov
   }
 }
 
-fn Searcher.ended(self, take playout: Playout, take scores: List<F64>) -> Playout fails Problem {
+fn Searcher.ended(self, take playout: Playout, take scores: List<F64>, is_estimate: Bool) -> Playout
+    fails Problem {
   if playout.played == 0 { fail :deal_does_not_fit }
   if scores.size != @settings.sides or scores.any(x => not x.is_finite()) { fail :bad_scores }
   playout.scores = scores
+  playout.is_estimate = is_estimate
   playout
 }
 
-// Counts a finished playout, or steers around one that was abandoned.
+// Counts a playout that has scores, or steers around one that was abandoned.
 fn Searcher.learn(edit self, playout: Playout) {
   scores = playout.scores else {
     @detours.note_abandoned(@tree, playout.line)
     return
   }
 
-  @detours.note_finished(@tree, playout.line)
-  @tree.record(playout.line, scores)
+  @detours.note_counted(@tree, playout.line)
+  @tree.record(playout.line, scores, playout.is_estimate)
   for side, score in scores { @scales[side].include(score) }
 }
 
@@ -396,6 +444,15 @@ spec fn Searcher.has_counts_of(self, other: Searcher) -> Bool {
 }
 
 spec fn ended_playouts() -> Int { Game.turn.calls.count(call => call.result is :over(_)) }
+
+spec fn estimates() -> Int {
+  Game.estimate.calls.count(call => call.result is :estimated(_))
+}
+
+// The game has ended one playout in this way, and given no other scores.
+spec fn is_only_ending(fate: Fate) -> Bool {
+  ended_playouts() == Int(fate == :finished) and estimates() == Int(fate == :estimated)
+}
 
 // How many deals the game has handed out in this call, less the releases.
 spec fn live_deals() -> Int {

@@ -49,6 +49,7 @@ FakeGame is Game {
   }
 
   fn weigh(self, _deal: DealId, _moves: [Move]) -> Game.weigh { :unweighted }
+  fn estimate(self, _deal: DealId) -> Game.estimate { :declined }
 
   fn play(edit self, deal: DealId, move: Move) -> Game.play {
     edit state = @live[deal]
@@ -213,6 +214,7 @@ test "an unknown side is refused, from the view or from a deal" with Game = fake
 test "bad settings are refused" {
   expect Searcher.new(Settings { ..usual, sides: each(0, -1, Int.max_value()) }) fails :bad_settings
   expect Searcher.new(Settings { ..usual, max_moves: 0 }) fails :bad_settings
+  expect Searcher.new(Settings { ..usual, look_ahead: -1 }) fails :bad_settings
   for exploration in [0.0, -1.0, F64.infinity(), 0.0 / 0.0] {
     expect Searcher.new(Settings { ..usual, exploration }) fails :bad_settings
   }

@@ -98,6 +98,7 @@ pub RandomGame is Game {
   }
 
   fn weigh(self, _deal: DealId, _moves: [Move]) -> Game.weigh { :unweighted }
+  fn estimate(self, _deal: DealId) -> Game.estimate { :declined }
 
   fn play(edit self, deal: DealId, move: Move) -> Game.play {
     choice = @choice(@playouts[Int(deal ^ @secret)])

@@ -1,5 +1,6 @@
-// What finished playouts have taught about each line of play. There's one tree for all deals, so a
-// node stands for a sequence of moves, and a move in it may be legal in only some of them.
+// What counted playouts have taught about each line of play. Those are the ones that finished or
+// were estimated. There's one tree for all deals, so a node stands for a sequence of moves, and a
+// move in it may be legal in only some of them.
 import ./scale { Scale }
 
 // The game's own code for a move, which means the same thing in every deal.
@@ -17,10 +18,11 @@ pub const root: NodeId = 0
 pub data Statistics {
   move: Move,
 
-  // How many finished playouts made the move.
+  // How many counted playouts made the move, and how many of those were estimated.
   visits: Size,
+  estimated: Size = 0,
 
-  // How many finished playouts could have made it, from the first one that did.
+  // How many counted playouts could have made it, from the first one that did.
   available: Size,
 
   // The mean final score of the side that made it, or 0 if it has no visits.
@@ -50,7 +52,7 @@ pub fn Tree.new() -> Tree { Tree {} }
 // Returns how many nodes there are, including the root.
 pub fn Tree.size(self) -> Size { @nodes.size }
 
-// Returns the node that a move leads to, or none if no finished playout has made it.
+// Returns the node that a move leads to, or none if no counted playout has made it.
 pub fn Tree.child(self, node: NodeId, side: Side, move: Move) -> NodeId? {
   @nodes[node].edges[try @nodes[node].find(side, move)].child
 }
@@ -72,17 +74,17 @@ pub fn Tree.scales(self, sides: Size) -> List<Scale> {
   scales
 }
 
-// Counts a finished playout, given its first steps from the root and each side's final score.
-pub fn Tree.record(edit self, line: [Step], scores: [F64]) {
+// Counts a playout, given its first steps from the root and each side's final score.
+pub fn Tree.record(edit self, line: [Step], scores: [F64], is_estimate: Bool = false) {
   var node = root
   for step in line {
     child = @child(node, step.side, step.move) else @add_child(node, step.side, step.move)
-    @nodes[node].count(step, scores[step.side])
+    @nodes[node].count(step, scores[step.side], is_estimate)
     node = child
   }
 }
 
-// Makes the node after this move the root, and drops every other line. If no finished playout began
+// Makes the node after this move the root, and drops every other line. If no counted playout began
 // with the move, this empties the tree and returns false.
 pub fn Tree.advance(edit self, side: Side, move: Move) -> Bool {
   claim result or identical(self, Tree.new())
@@ -136,7 +138,7 @@ fn Node.find(self, side: Side, move: Move) -> Size? {
 
 fn Edge.is_for(self, side: Side, move: Move) -> Bool { @side == side and @statistics.move == move }
 
-fn Node.count(edit self, step: Step, score: F64) {
+fn Node.count(edit self, step: Step, score: F64, is_estimate: Bool) {
   // A move's counts are left alone by a playout in which it wasn't legal.
   claim @edges.size == (old @edges).size
   claim every at, edge in old @edges {
@@ -148,14 +150,15 @@ fn Node.count(edit self, step: Step, score: F64) {
     edit edge = @edges[at]
     edge.statistics.available += 1
     if move == step.move {
-      edge.statistics.add_visit(score)
+      edge.statistics.add_visit(score, is_estimate)
       edge.scores.include(score)
     }
   }
 }
 
-fn Statistics.add_visit(edit self, score: F64) {
+fn Statistics.add_visit(edit self, score: F64, is_estimate: Bool) {
   @visits += 1
+  @estimated += Int(is_estimate)
 
   // Dividing first keeps the mean finite for any finite scores, which a total wouldn't be.
   @mean_score += score / F64(@visits) - @mean_score / F64(@visits)

@@ -98,6 +98,7 @@ Tree::Tree(int sides, std::uint64_t seed, const Settings &settings) : state_(new
   given.seed = seed;
   given.exploration = settings.exploration;
   given.max_moves = settings.max_moves;
+  if (settings.look_ahead) given.look_ahead = {true, *settings.look_ahead};
 
   nopeek_SearcherOrProblem made{};
   state_->run([&] { made = nopeek_Searcher_new(&given); });
@@ -134,10 +135,12 @@ Decision Tree::search(const View &view, std::uint32_t playouts) {
 
   decision.move = answer.ok.move;
   decision.finished = answer.ok.finished;
+  decision.estimated = answer.ok.estimated;
   decision.abandoned = answer.ok.abandoned;
   for (std::size_t at = 0; at < answer.ok.alternatives.size; at++) {
     const nopeek_Statistics &found = answer.ok.alternatives.data[at];
-    decision.alternatives.push_back({found.move, found.visits, found.available, found.mean_score});
+    decision.alternatives.push_back(
+        {found.move, found.visits, found.available, found.mean_score, found.estimated});
   }
 
   tree->run([&] { nopeek_drop_Decision(&answer.ok); });
@@ -209,6 +212,19 @@ nopeek_Weigh nopeek_Game_weigh(std::uint64_t id, nopeek_IntSlice moves) {
 
     auto answer = answer_of<nopeek_Weigh>(nopeek_Weigh_weighed);
     answer.weighed = {search.weights.data(), search.weights.size(), 0};
+    return answer;
+  });
+}
+
+nopeek_Estimate nopeek_Game_estimate(std::uint64_t id) {
+  Search &search = search_at(id);
+  return search.guard(answer_of<nopeek_Estimate>(nopeek_Estimate_failed), [&] {
+    search.scores.clear();
+    search.deal->playout_estimate(search.scores);
+    if (search.scores.empty()) return answer_of<nopeek_Estimate>(nopeek_Estimate_declined);
+
+    auto answer = answer_of<nopeek_Estimate>(nopeek_Estimate_estimated);
+    answer.estimated = {search.scores.data(), search.scores.size(), 0};
     return answer;
   });
 }

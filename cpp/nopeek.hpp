@@ -5,6 +5,7 @@
 #include <cstddef>
 #include <cstdint>
 #include <memory>
+#include <optional>
 #include <stdexcept>
 #include <string>
 #include <utility>
@@ -77,6 +78,11 @@ class Deal {
   // drawn in proportion to their weights. This is then asked once for each move that was just
   // listed. Any finite weight from 0 up will do. If all are 0, chances are even.
   virtual double playout_weight(Move) const { return 1; }
+
+  // Adds an estimate of each side's final score to an empty list, from side 0 up, which ends the
+  // playout. Add nothing to decline, and you'll be asked again after the next move. This is only
+  // asked before the game is over, and only if Settings::look_ahead is set.
+  virtual void playout_estimate(std::vector<double> & /* scores */) const {}
 };
 
 // What the player who is to move knows. Keep the real hidden cards out of it.
@@ -98,23 +104,30 @@ struct Settings {
   // The weight of trying neglected moves, against scores that the library scales from 0 to 1.
   double exploration = 0.7;
 
-  // A playout that needs more moves than this is abandoned, since some games can go on forever.
+  // A playout that needs more moves than this is cut off, since some games can go on forever. It's
+  // abandoned, unless there's a look-ahead and its deal gives an estimate.
   std::int64_t max_moves = 10000;
+
+  // How many moves a playout makes beyond the tree before its deal is asked for an estimate. It may
+  // be 0. While it isn't set, no estimate is asked for.
+  std::optional<std::int64_t> look_ahead = std::nullopt;
 };
 
 // What's known about one move, from this search and any earlier ones that the tree has kept.
 struct Statistics {
   Move move;
-  std::int64_t visits;     // The finished playouts that made it.
-  std::int64_t available;  // Those that could have, from the first one that did.
-  double mean_score;       // For the side that made it, or 0 if it has no visits.
+  std::int64_t visits;         // The finished or estimated playouts that made it.
+  std::int64_t available;      // Those that could have, from the first one that did.
+  double mean_score;           // For the side that made it, or 0 if it has no visits.
+  std::int64_t estimated = 0;  // How many of its visits were estimated.
 };
 
 struct Decision {
   Move move;
   std::vector<Statistics> alternatives;  // Each of the player's moves, from best to worst.
-  std::int64_t finished;                 // This search's playouts that were counted.
-  std::int64_t abandoned;                // Those that weren't.
+  std::int64_t finished;                 // This search's playouts that reached the end of the game.
+  std::int64_t abandoned;                // Those that changed no counts.
+  std::int64_t estimated = 0;            // Those that ended with an estimate.
 };
 
 enum class Problem {
@@ -156,7 +169,7 @@ class Tree {
   // Runs more playouts, each in a new deal, and recommends one of the view's moves. Two searches of
   // 500 give the same move as one of 1000, so the work can be spread over frames.
   //
-  // This throws Error, or whatever your game threw. The playouts that had finished stay in the tree.
+  // This throws Error, or whatever your game threw. The playouts before that stay in the tree.
   Decision search(const View &view, std::uint32_t playouts);
 
   // Call this for each move that's really made, by any side, to keep what was learned about the play

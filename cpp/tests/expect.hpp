@@ -17,7 +17,7 @@ inline void expect(bool is_true, const char *what, const char *file, int line) {
 inline bool same_counts(const nopeek::Decision &a, const nopeek::Decision &b) {
   auto is_same = [](const nopeek::Statistics &x, const nopeek::Statistics &y) {
     return x.move == y.move && x.visits == y.visits && x.available == y.available &&
-           x.mean_score == y.mean_score;
+           x.mean_score == y.mean_score && x.estimated == y.estimated;
   };
 
   return a.move == b.move && std::equal(a.alternatives.begin(), a.alternatives.end(),

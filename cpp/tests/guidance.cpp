@@ -1,6 +1,7 @@
 // Tests weights and estimates through the wrapper. Each game has one side.
 #include <array>
 #include <cmath>
+#include <functional>
 
 #include "expect.hpp"
 
@@ -119,6 +120,153 @@ void a_mistake_in_weighing_ends_the_search() {
   }
 }
 
+// What a search did with the deals of a Chain. Each deal holds this, so its count shows how many live.
+struct Log {
+  int dealt = 0;
+  std::vector<int> asked, estimates;  // How many moves had been made, each time.
+};
+
+// One legal move at every turn. Its estimate is the number of moves so far.
+struct Chain : Solo<Chain> {
+  int length = -1, estimates_every = 1;
+  std::shared_ptr<Log> log = std::make_shared<Log>();
+
+  // These stand in for the third deal's answers.
+  std::function<double()> third_weight, third_estimate;
+
+  int made() const { return int(played.size()); }
+  void shuffle(nopeek::Dice &) { log->dealt++; }
+  bool is_over() const override { return made() == length; }
+  void list_moves(std::vector<Move> &moves) const override { moves = {1}; }
+  double score(int) const override { return 100; }
+  bool has_playout_weights() const override { return bool(third_weight); }
+  double playout_weight(Move) const override { return log->dealt == 3 ? third_weight() : 1; }
+
+  void playout_estimate(std::vector<double> &scores) const override {
+    EXPECT(scores.empty());
+    log->asked.push_back(made());
+    if (made() % estimates_every != 0) return;
+    log->estimates.push_back(made());
+    scores = {log->dealt == 3 && third_estimate ? third_estimate() : made()};
+  }
+};
+
+Tree looking_ahead(std::int64_t moves, std::int64_t max_moves = 10000) { return Tree(1, 7, {0.7, max_moves, moves}); }
+
+bool reports(const nopeek::Decision &decision, int finished, int estimated, int abandoned) {
+  return decision.finished == finished && decision.estimated == estimated && decision.abandoned == abandoned;
+}
+
+bool shows(const nopeek::Decision &decision, int visits, int estimated, double mean) {
+  const auto best = decision.alternatives[0];
+  return best.visits == visits && best.estimated == estimated && std::abs(best.mean_score - mean) < 1e-12;
+}
+
+void the_look_ahead_counts_from_the_edge_of_the_tree() {
+  Chain chain, other;
+  Tree tree = looking_ahead(2);
+  const auto decision = tree.search(chain, 3);
+  EXPECT(chain.log->estimates == std::vector{3, 4, 5});
+  EXPECT(reports(decision, 0, 3, 0) && shows(decision, 3, 3, 4) && tree.size() == 4);
+  EXPECT(tree.advance(0, 1) && shows(tree.search(chain, 0), 2, 2, 4.5));
+
+  looking_ahead(0).search(other, 3);
+  EXPECT(other.log->estimates == std::vector{1, 2, 3});
+}
+
+void a_deal_may_decline() {
+  Chain chain, limited;
+  chain.estimates_every = limited.estimates_every = 4;
+  looking_ahead(2).search(chain, 3);
+  EXPECT(chain.log->estimates == std::vector{4, 4, 8});
+
+  Tree tree = looking_ahead(2, 6);
+  const auto decision = tree.search(limited, 3);
+  EXPECT(limited.log->asked == std::vector{3, 4, 4, 5, 6});
+  EXPECT(reports(decision, 0, 2, 1) && shows(decision, 2, 2, 4) && tree.size() == 3);
+}
+
+void a_real_result_comes_first() {
+  Chain chain;
+  chain.length = 4;
+  Tree tree = looking_ahead(2);
+  const auto decision = tree.search(chain, 3);
+  EXPECT(chain.log->asked == std::vector{3});
+  EXPECT(reports(decision, 2, 1, 0) && shows(decision, 3, 1, 203.0 / 3));
+  EXPECT(tree.advance(0, 1) && shows(tree.search(chain, 0), 2, 0, 100));
+
+  // That holds at the move limit too.
+  EXPECT(reports(looking_ahead(9, 4).search(chain, 6), 6, 0, 0) && chain.log->asked.size() == 1);
+}
+
+void a_playout_is_estimated_at_the_move_limit() {
+  for (std::int64_t look_ahead : {std::int64_t(5), INT64_MAX}) {
+    Chain chain;
+    Tree tree = looking_ahead(look_ahead, 2);
+    EXPECT(reports(tree.search(chain, 4), 0, 4, 0) && tree.size() == 3);
+    EXPECT(chain.log->asked == std::vector{2, 2, 2, 2});
+  }
+
+  Chain chain;
+  EXPECT(fails_with(Problem::nothing_finished, [&] { Tree(1, 7, {0.7, 2}).search(chain, 4); }));
+  EXPECT(chain.log->asked.empty());
+}
+
+void a_long_shot_does_not_beat_a_sure_thing() {
+  struct Game : Solo<Game> {
+    bool is_lucky = false;
+
+    void shuffle(nopeek::Dice &dice) { is_lucky = dice.below(20) == 0; }
+    bool is_over() const override { return !played.empty() && (played[0] == 2 || is_lucky); }
+    double score(int) const override { return played[0] == 2 ? 9 : 10; }
+    void playout_estimate(std::vector<double> &scores) const override { scores = {0}; }
+
+    void list_moves(std::vector<Move> &moves) const override {
+      moves = {1};
+      if (played.empty()) moves.push_back(2);
+    }
+  };
+
+  const auto decision = looking_ahead(5).search(Game(), 2000);
+  EXPECT(decision.move == 2 && decision.abandoned == 0);
+  EXPECT(Tree(1, 7).search(Game(), 2000).move == 1);
+}
+
+void a_bad_answer_changes_no_counts() {
+  for (auto answer : {&Chain::third_weight, &Chain::third_estimate}) {
+    const bool is_weight = answer == &Chain::third_weight;
+    auto expect_recovery = [](Tree &tree, const Chain &chain) {
+      EXPECT(chain.log->dealt == 3 && chain.log.use_count() == 1);
+      EXPECT(shows(tree.search(chain, 0), 2, 2, 3.5) && tree.size() == 3);
+      EXPECT(shows(tree.search(chain, 1), 3, 3, 4));
+    };
+
+    for (double bad : {is_weight ? -1.0 : -HUGE_VAL, HUGE_VAL, std::nan("")}) {
+      Chain chain;
+      chain.*answer = [=] { return bad; };
+      Tree tree = looking_ahead(2);
+      EXPECT(fails_with(is_weight ? Problem::bad_weights : Problem::bad_scores, [&] { tree.search(chain, 9); }));
+      expect_recovery(tree, chain);
+    }
+
+    Chain chain;
+    chain.*answer = []() -> double { throw Oops{}; };
+    Tree tree = looking_ahead(2);
+    try {
+      tree.search(chain, 9);
+      EXPECT(false);
+    } catch (Oops) {
+    }
+
+    expect_recovery(tree, chain);
+  }
+
+  EXPECT(fails_with(Problem::bad_settings, [] { looking_ahead(-1); }));
+
+  // With two sides, the chain's estimate leaves one out.
+  EXPECT(fails_with(Problem::bad_scores, [] { Tree(2, 7, {0.7, 9, 0}).search(Chain(), 1); }));
+}
+
 }  // namespace
 
 int main() {
@@ -126,5 +274,11 @@ int main() {
   moves_are_drawn_independently_of_the_dice();
   a_poor_rule_of_thumb_is_overruled();
   a_mistake_in_weighing_ends_the_search();
+  the_look_ahead_counts_from_the_edge_of_the_tree();
+  a_deal_may_decline();
+  a_real_result_comes_first();
+  a_playout_is_estimated_at_the_move_limit();
+  a_long_shot_does_not_beat_a_sure_thing();
+  a_bad_answer_changes_no_counts();
   std::puts("guidance: passed");
 }
