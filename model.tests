@@ -3,7 +3,8 @@
 import ./game { Choice, Game }
 import ./nopeek { Searcher }
 import ./random_game {
-  Call, Calls, Player, Playout, RandomGame, Turn, all_moves, settings_for, sides,
+  Call, Calls, Guidance, Player, Playout, RandomGame, Turn, all_moves, max_moves, settings_for,
+  sides,
 }
 import ./tree { Move, Side, Statistics }
 
@@ -13,6 +14,7 @@ type Path = List<(Side, Move)>
 
 data Counts {
   visits: Size = 0,
+  estimated: Size = 0,
   available: Size = 0,
   scores: List<F64> = [],
   abandoned_in_a_row: Size = 0,
@@ -20,6 +22,7 @@ data Counts {
 
 type Model {
   exploration: F64,
+  look_ahead: Int?,
   counts: Map<Path, Counts> = Map(),
   avoided: Set<Path> = Set(),
   every_score: List<(Side, F64)> = [],
@@ -50,6 +53,30 @@ fn Model.expect_best_try(self, path: Path, turn: Turn) {
   expect turn.listed.all(move => model.promise(path, turn.side, move) <= tried + 1e-9)
 }
 
+// In these two, `edge` is how many moves it took to get beyond the tree, if the playout did.
+fn expect_weights_followed(playout: Playout, edge: Size?) {
+  for made, turn in playout.turns {
+    is_beyond = edge is some(moves) and made >= moves
+    expect turn.listed.has(turn.move)
+    expect turn.weights.size == if is_beyond and playout.has_weights { turn.listed.size } else { 0 }
+    for at, weight in turn.weights {
+      if turn.listed[at] == turn.move { expect weight > 0.0 or turn.weights.max() == 0.0 }
+    }
+  }
+}
+
+fn Model.expect_asked_in_time(self, playout: Playout, edge: Size?) {
+  var due = List<Size>()
+  for made in 1..=playout.turns.size {
+    look_ahead = @look_ahead else break
+    if made == playout.turns.size and playout.ending is some(:over | :given_up) { break }
+    if made == max_moves or (edge is some(moves) and made - moves >= look_ahead) { due.push(made) }
+  }
+
+  expect playout.asked_after == due
+  expect playout.turns.size == max_moves or playout.ending is not none
+}
+
 fn Model.learn(edit self, playout: Playout, players_moves: [Move]) {
   var turns = playout.turns, path = Path(), in_tree = List<(Path, Turn)>()
   turns[0].listed.retain(move => players_moves.has(move))
@@ -59,6 +86,10 @@ fn Model.learn(edit self, playout: Playout, players_moves: [Move]) {
     path.push((turn.side, turn.move))
     if not @counts.has(path) { break }
   }
+
+  edge: Size? = if @counts.has(path) { none } else { path.size }
+  expect_weights_followed(playout, edge)
+  @expect_asked_in_time(playout, edge)
 
   scores = playout.scores else {
     @abandon(path)
@@ -70,6 +101,7 @@ fn Model.learn(edit self, playout: Playout, players_moves: [Move]) {
   for (before, turn) in in_tree {
     edit made = @counts.get_or_insert(before + [(turn.side, turn.move)], Counts {})
     made.visits += 1
+    made.estimated += Int(playout.ending == :estimated)
     made.scores.push(scores[turn.side])
     made.abandoned_in_a_row = 0
     for move in turn.listed {
@@ -121,8 +153,10 @@ fn Model.search(edit self, edit searcher: Searcher, player: Choice, playouts: Si
   is_known = player.moves.any(move => @counts.has([(player.side, move)]))
   expect (decision is not none) == is_known
   answer = decision else return
-  finished = made.count(playout => playout.scores is not none)
-  expect (answer.finished, answer.abandoned) == (finished, playouts - finished)
+  finished = made.count(playout => playout.ending == :over)
+  estimated = made.count(playout => playout.ending == :estimated)
+  expect (answer.finished, answer.estimated) == (finished, estimated)
+  expect answer.abandoned == playouts - finished - estimated
   expect answer.move == answer.alternatives[0].move
   expect answer.alternatives.map(option => option.move).sorted() == player.moves
   @expect_alternatives(player.side, answer.alternatives)
@@ -132,6 +166,7 @@ fn Model.expect_alternatives(self, side: Side, alternatives: [Statistics]) {
   for at, option in alternatives {
     counts = @counts.get([(side, option.move)]) else Counts {}
     expect (option.visits, option.available) == (counts.visits, counts.available)
+    expect option.estimated == counts.estimated
     expect (option.mean_score - counts.scores.sum() / F64(max(counts.visits, 1))).abs() < 1e-9
     for better in alternatives[..at] {
       expect @merit(side, better.move) + 1e-9 >= @merit(side, option.move)
@@ -156,9 +191,11 @@ fn Model.expect_whole_tree(edit self, searcher: Searcher) {
   }
 }
 
-fn expect_agreement(seed: u64, calls: [Call]) {
-  settings = settings_for(seed)
-  var searcher = Searcher.new(settings), model = Model { exploration: settings.exploration }
+fn expect_agreement(seed: u64, calls: [Call], guidance: Guidance = Guidance {}) {
+  settings = settings_for(seed, guidance)
+  Game.guide(guidance)
+  var searcher = Searcher.new(settings)
+  var model = Model { exploration: settings.exploration, look_ahead: settings.look_ahead }
   for call in calls {
     match call {
       :search(player, playouts) => {
@@ -177,6 +214,21 @@ fn expect_agreement(seed: u64, calls: [Call]) {
 
 test "searches try, count and rank moves as a plain model does" (seed: u64, calls: Calls) {
   expect_agreement(seed, calls)
+}
+
+test "searches weigh and estimate as a plain model does" (
+  seed: u64,
+  calls: Calls,
+  guidance: Guidance,
+) {
+  expect_agreement(seed, calls, guidance)
+}
+
+test "a well-grown tree agrees with the model, at each look-ahead" {
+  player = Player { side: 0, move: 0, others: [false; 4] }
+  guidance = Guidance { has_weights: true, look_ahead: each(0..=max_moves) }
+  calls = List<Call>.filled(6, :search(player, 30)) + [:follow_last_playout]
+  expect_agreement(3, calls, guidance)
 }
 
 test "playouts that were abandoned last turn don't count toward a detour in this one" {

@@ -425,3 +425,25 @@ test "a bad weight or a failure to weigh ends the search, and the deal is releas
   expect reported == problem and searcher.size() == 1
   expect Game.dealt == 1 and Game.live.is_empty()
 }
+
+test "a bad estimate or a failure to estimate ends the search, and the deal is released"
+    with Game = fake(["a1 b1 = 1 0"]) {
+  (answer, problem) = each(
+    (Game.estimate.estimated([0.0, 0.0 / 0.0]), Problem.bad_scores),
+    (Game.estimate.estimated([0.0]), Problem.bad_scores),
+    (Game.estimate.failed, Problem.game_failed),
+  )
+
+  var searcher = Searcher.new(Settings { ..usual, look_ahead: 0 }), reported: Problem? = none
+  Game.estimate.answer_next(answer)
+  _ = searcher.think([1]) catch e { reported = e }
+  expect reported == problem and searcher.size() == 1
+  expect Game.dealt == 1 and Game.live.is_empty()
+}
+
+test "an estimate doesn't hide a deal that has no moves" with Game = fake(["a1 b1 = 1 0"]) {
+  Game.turn.answer_next(:to_move(Choice { side: 0, moves: [1] }))
+  Game.turn.answer_next(:to_move(Choice { side: 1, moves: [] }))
+  expect decide([1], Settings { ..usual, look_ahead: 0 }) fails :no_moves
+  expect Game.estimate never called
+}

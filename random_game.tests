@@ -24,14 +24,35 @@ pub fn Player.moves(self) -> List<Move> {
 pub type Call = search(Player, Playouts) | advance(AnySide, AnyMove) | follow_last_playout
 pub type Calls = List<Call> where it.size <= 8
 
-pub fn settings_for(seed: u64) -> Settings {
-  Settings { sides, seed, exploration: [0.2, 0.7, 3.0][Int(seed % 3)], max_moves: 5 }
+pub const max_moves = 5
+
+type LookAhead = Int where 0 <= it <= max_moves
+
+// A game may use weights, estimates, both or neither.
+pub data Guidance { has_weights: Bool = false, look_ahead: LookAhead? = none }
+
+pub fn settings_for(seed: u64, guidance: Guidance) -> Settings {
+  exploration = [0.2, 0.7, 3.0][Int(seed % 3)]
+  Settings { sides, seed, exploration, max_moves, look_ahead: guidance.look_ahead }
 }
 
-pub data Turn { side: Side, listed: List<Move>, move: Move }
+// The weights are those of the listed moves, if the deal gave any.
+pub data Turn { side: Side, listed: List<Move>, move: Move, weights: List<F64> }
 
-// The scores are none if it didn't reach the end.
-pub data Playout { seed: u64, turns: List<Turn> = [], scores: List<F64>? = none }
+pub type Ending = over | estimated | given_up
+
+pub data Playout {
+  seed: u64,
+  has_weights: Bool,
+  turns: List<Turn> = [],
+
+  // How many moves had been made, each time that it was asked for an estimate.
+  asked_after: List<Size> = [],
+
+  // This is none if it was cut off, and the scores are none unless it's over or estimated.
+  ending: Ending? = none,
+  scores: List<F64>? = none,
+}
 
 pub shared type RandomGame {
   pub readonly playouts: List<Playout> = [],
@@ -40,9 +61,14 @@ pub shared type RandomGame {
   // This stands for the real hidden cards. It shows in all that a game is free to choose: its ids,
   // and the order and repeats of its moves.
   secret: u64,
+
+  has_weights: Bool = false,
+  weights_for_next_move: List<F64> = [],
 }
 
 pub fn RandomGame.new(secret: u64 = 0) -> RandomGame { RandomGame { secret } }
+
+pub fn RandomGame.guide(edit self, guidance: Guidance) { @has_weights = guidance.has_weights }
 
 pub fn jumbled(moves: [Move], secret: u64) -> List<Move> {
   var dice = random.new(secret)
@@ -51,7 +77,7 @@ pub fn jumbled(moves: [Move], secret: u64) -> List<Move> {
   listed
 }
 
-// Returns the first step of the latest finished playout, which the tree is likely to know.
+// Returns the first step of the latest counted playout, which the tree is likely to know.
 pub fn RandomGame.likely_step(self) -> (Side, Move) {
   playout = @playouts.last_where(playout => playout.scores is not none) else return (0, 0)
   (playout.turns[0].side, playout.turns[0].move)
@@ -64,6 +90,16 @@ fn Playout.dice(self, purpose: Int) -> random.Rng {
   var position = purpose
   for turn in @turns { position = position * 5 + turn.move + 2 }
   random.stream(@seed, position)
+}
+
+fn Playout.end(edit self, ending: Ending, edit dice: random.Rng) -> List<F64> {
+  if @ending is not none { panic("a playout ends once") }
+
+  // Each side's points have a size of their own.
+  scores = [F64(dice.below(2)), F64(dice.below(5) * 100), -F64(dice.below(9))]
+  @ending = ending
+  @scores = scores
+  scores
 }
 
 // The sides mostly go in order. A deal may lack some of the player's moves, and have others.
@@ -79,7 +115,7 @@ fn RandomGame.choice(self, playout: Playout) -> Choice {
 pub RandomGame is Game {
   fn deal(edit self, _view: ViewId, seed: u64) -> Game.deal {
     if seed % 13 == 0 { return :abandoned }
-    @playouts.push(Playout { seed })
+    @playouts.push(Playout { seed, has_weights: @has_weights and seed % 5 != 0 })
     :dealt(u64(@playouts.size - 1) ^ @secret)
   }
 
@@ -91,21 +127,36 @@ pub RandomGame is Game {
       return :to_move(Choice { ..choice, moves: jumbled(choice.moves, deal) })
     }
 
-    // Each side's points have a size of their own.
-    scores = [F64(dice.below(2)), F64(dice.below(5) * 100), -F64(dice.below(9))]
-    @playouts[Int(deal ^ @secret)].scores = scores
-    :over(scores)
+    :over(@playouts[Int(deal ^ @secret)].end(:over, edit dice))
   }
 
-  fn weigh(self, _deal: DealId, _moves: [Move]) -> Game.weigh { :unweighted }
-  fn estimate(self, _deal: DealId) -> Game.estimate { :declined }
+  fn weigh(edit self, deal: DealId, moves: [Move]) -> Game.weigh {
+    playout = @playouts[Int(deal ^ @secret)]
+    if moves != @choice(playout).moves { panic("the moves are the listed ones, in order") }
+    if not playout.has_weights { return :unweighted }
+
+    var dice = playout.dice(4)
+    @weights_for_next_move = moves.map(_ => [0.0, 0.0, 1e-300, 1.0, 3.0, 1e308][dice.below(6)])
+    :weighed(@weights_for_next_move)
+  }
+
+  fn estimate(edit self, deal: DealId) -> Game.estimate {
+    edit playout = @playouts[Int(deal ^ @secret)]
+    playout.asked_after.push(playout.turns.size)
+    var dice = playout.dice(5)
+    if dice.chance(0.5) { :declined } else { :estimated(playout.end(:estimated, edit dice)) }
+  }
 
   fn play(edit self, deal: DealId, move: Move) -> Game.play {
     choice = @choice(@playouts[Int(deal ^ @secret)])
+    weights = replace(edit @weights_for_next_move, [])
     edit playout = @playouts[Int(deal ^ @secret)]
-    playout.turns.push(Turn { side: choice.side, listed: choice.moves, move })
+    if playout.ending is not none { panic("a playout that has ended makes no more moves") }
+    playout.turns.push(Turn { side: choice.side, listed: choice.moves, move, weights })
     var dice = playout.dice(3)
-    if dice.chance(0.08) { :abandoned } else { :played }
+    if not dice.chance(0.08) { return :played }
+    playout.ending = :given_up
+    :abandoned
   }
 
   fn release(edit self, _deal: DealId) {}
