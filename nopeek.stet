@@ -149,6 +149,13 @@ export fn Searcher.search(edit self, view: ViewId, player: Choice, playouts: Siz
     after Game.play(_, _) returned _ { Game.turn called }
   }
 
+  // An estimate needs a look-ahead, and a deal that has just said that it isn't over.
+  claim before Game.estimate(_) {
+    (old @settings).look_ahead is not none
+      and last Game.turn returned :to_move(_)
+      and after Game.play(_, _) returned _ { Game.turn called }
+  }
+
   // One deal is live at a time. Only that one is used or released, and none is left at the end.
   claim before Game.deal(_, _) { live_deals() == 0 }
   claim before Game.turn(deal) { is_live(deal) }
@@ -295,6 +302,23 @@ fn Searcher.play_out(self, edit deal: Imagined, start: Start, take playout: Play
     fails Problem {
   proved require playout.scores is none
   claim if succeeds { is_only_ending(result.fate()) }
+
+  // The move after a weighing doesn't have a weight of 0 while another has more.
+  claim before Game.play(_, move) {
+    after Game.weigh(_, moves) returned :weighed(given) {
+      Game.play called or respects(given, moves, move)
+    }
+  }
+
+  // Its scores are the game's own, and a real result is never replaced.
+  claim if succeeds and result.scores is some(scores) {
+    if result.is_estimate {
+      last Game.estimate returned :estimated(given) and identical(given, scores)
+    } else {
+      last Game.turn returned :over(given) and identical(given, scores)
+    }
+  }
+
   claim every script: Script {
     if game_follows(script) {
       @blind_playout(script, old deal.position, start, playout) is some(blind)
@@ -305,7 +329,8 @@ fn Searcher.play_out(self, edit deal: Imagined, start: Start, take playout: Play
 
   loop {
     decreases @settings.max_moves - playout.played
-    invariant playout.scores is none and is_only_ending(:abandoned)
+    invariant playout.scores is none and ended_playouts() == 0 and estimates() == 0
+    invariant after Game.weigh(_, _) returned _ { Game.play called }
     invariant every script: Script {
       if game_follows(script) {
         identical(
@@ -330,14 +355,7 @@ fn Searcher.play_out(self, edit deal: Imagined, start: Start, take playout: Play
     }
 
     if playout.played >= @settings.max_moves { return playout }
-    move = match playout.node {
-      some(here) => @move_in_tree(edit playout, here, choice)
-      none => {
-        answer = if playout.is_unweighted { :unweighted } else { deal.weigh(choice.moves) }
-        playout.move_beyond_tree(choice.moves, answer)
-      }
-    }
-
+    move = @next_move(deal, edit playout, choice)
     match deal.play(move) {
       :played => {}
       :abandoned => return playout
@@ -372,6 +390,23 @@ fn Searcher.wants_estimate(self, playout: Playout) -> Bool {
     or (playout.node is none and playout.played - playout.line.size >= look_ahead)
 }
 
+fn Searcher.next_move(self, deal: Imagined, edit playout: Playout, take choice: Choice) -> Move
+    fails Problem {
+  // The deal is asked for weights just when the playout is beyond the tree, unless it has none.
+  claim Game.weigh.calls.size == Int((old playout).node is none and not (old playout).is_unweighted)
+  claim playout.is_unweighted == (old playout).is_unweighted or Game.weigh returned :unweighted
+  claim if succeeds { choice.moves.has(result) }
+  claim if succeeds {
+    every Game.weigh(_, moves) returned answer {
+      moves == choice.moves and if answer is :weighed(given) { respects(given, moves, result) }
+    }
+  }
+
+  if playout.node is some(here) { return @move_in_tree(edit playout, here, choice) }
+  answer = if playout.is_unweighted { :unweighted } else { deal.weigh(choice.moves) }
+  playout.move_beyond_tree(choice.moves, answer)
+}
+
 // Takes a step from a node. If that move is new to the tree, the playout is then beyond it.
 fn Searcher.move_in_tree(
   self,
@@ -393,6 +428,8 @@ fn Searcher.move_in_tree(
 }
 
 fn Playout.move_beyond_tree(edit self, moves: [Move], answer: Game.weigh) -> Move fails Problem {
+  claim if succeeds and answer is :weighed(given) { respects(given, moves, result) }
+
   @played += 1
   @is_unweighted = answer is :unweighted
   match answer {
@@ -404,6 +441,10 @@ fn Playout.move_beyond_tree(edit self, moves: [Move], answer: Game.weigh) -> Mov
 
 fn Searcher.ended(self, take playout: Playout, take scores: List<F64>, is_estimate: Bool) -> Playout
     fails Problem {
+  claim if succeeds {
+    result.is_estimate == is_estimate and result.scores is some(kept) and identical(kept, scores)
+  }
+
   if playout.played == 0 { fail :deal_does_not_fit }
   if scores.size != @settings.sides or scores.any(x => not x.is_finite()) { fail :bad_scores }
   playout.scores = scores
@@ -441,6 +482,12 @@ fn check(choice: Choice, sides: Int) fails Problem {
 
 spec fn Searcher.has_counts_of(self, other: Searcher) -> Bool {
   identical(@tree, other.tree) and identical(@scales, other.scales)
+}
+
+spec fn respects(given: [F64], moves: [Move], move: Move) -> Bool {
+  given.size == moves.size and any at in 0..moves.size {
+    moves[at] == move and (given[at] > 0.0 or every weight in given { weight == 0.0 })
+  }
 }
 
 spec fn ended_playouts() -> Int { Game.turn.calls.count(call => call.result is :over(_)) }

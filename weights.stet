@@ -6,8 +6,11 @@ import ./game { Problem }
 // are 0, chances are even.
 pub fn draw(count: Size, weights: [F64], edit rng: random.Rng) -> Size fails Problem {
   require count > 0
-  claim if succeeds { result < count }
-  claim if succeeds and weights.any(weight => weight > 0.0) { weights[result] > 0.0 }
+  claim succeeds
+    == (weights.size == count and every weight in weights { 0.0 <= weight < F64.infinity() })
+  claim if succeeds {
+    result < count and (weights[result] > 0.0 or every weight in weights { weight == 0.0 })
+  }
 
   if weights.size != count or weights.any(x => not (x.is_finite() and x >= 0.0)) {
     fail :bad_weights
