@@ -33,6 +33,16 @@ test_whist() {
   "$out/whist"
 }
 
+test_rummy() {
+  build rummy -O2 -Iexamples cpp/tests/rummy.cpp
+  "$out/rummy"
+
+  build rummy_demo "$checked" examples/rummy.cpp
+  "$out/rummy_demo" 1 > "$out/rummy_hand"
+  grep '^The search won' "$out/rummy_hand"
+  grep ' and 0 abandoned' "$out/rummy_hand"
+}
+
 test_large() {
   build large -O2 -Iexamples cpp/tests/large.cpp
   "$out/large"
@@ -50,7 +60,7 @@ With a 5, bet." ]
 }
 
 running=
-for name in wrapper guidance whist large examples; do
+for name in wrapper guidance whist rummy large examples; do
   "test_$name" &
   running="$running $!"
 done
