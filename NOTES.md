@@ -1,7 +1,7 @@
 # Notes
 
 ## Open questions about the spec
-None.
+- **Does "builds unchanged" cover code that names every field or problem?** We take it not to. `Settings`, `Statistics` and `Decision` each have a new last field, and `Problem` a new last case. Braced initializers still build, but a structured binding needs one more name, and a `switch` over every problem may get a warning. The alternative for bindings is to make those three act as tuples of their old fields.
 
 ## Rules that must always hold
 1. **No peeking.** The same visible history and seed give the same move, whatever the real hidden cards are. A reused tree's earlier searches are part of that history.
@@ -16,11 +16,9 @@ None.
 10. **An estimate never replaces a real result.**
 
 ## Other rules that a user would notice
-- Beyond the tree, moves are drawn in proportion to the deal's weights, independently of its dice. Chances are even if it has none, or all are 0. Inside the tree, it isn't asked for any. A deal says just once whether it has weights, so that one without them costs nothing.
-- Weights are asked for even when a move is forced. One that's negative or not finite ends the search with `bad_weights`. Negative zero is 0.
-- With a look-ahead, a deal is asked for an estimate once it has made that many moves beyond the tree, and again after each move for as long as it declines. It's also asked at `max_moves`. With no look-ahead it's never asked, and a negative one is `bad_settings`.
-- An estimate counts just as final scores do, and is checked as they are. A deal that isn't over has to have a side and a move, even where it's about to be estimated.
-- A playout is abandoned if the game finds no deal or gives up on a move, or if it reaches `max_moves` and gets no estimate. Any other is *counted*, and a move is judged only by those.
+- A deal is asked just once whether it has weights, as soon as it's made, so that one without them is no slower. Beyond the tree, even a forced move is weighed. A weight of negative zero is 0.
+- A negative look-ahead is `bad_settings`, and an estimate that lacks a side or has too many is `bad_scores`. A deal that isn't over has to have a side and a move, even where it's about to be estimated.
+- A playout is abandoned if the game finds no deal or gives up on a move, or if it reaches `max_moves` and gets no estimate. Any other is *counted*.
 - A move whose playouts stop being counted keeps its counts. A later search may spend every playout there, and recommend it from those.
 - The recommended move has the best mean score after a deduction for having few visits. It isn't always the most visited, since in a reused tree that would favor moves that earlier deals happened to allow. An exact tie goes to the lower code.
 - Each side's scores are scaled by the lowest and highest that it has had in a counted playout, however wide that range is. `advance` starts that scale again from the scores that were counted for the moves that it keeps, so a stake that's no longer in play doesn't affect later turns.

@@ -42,20 +42,53 @@ game.play(decision.move);
 - **A move's code means the same in every deal.** Use the card, and not its place in a hand.
 - **Give another player's face-down move one code,** whatever the card, and have the Deal pick the card. Otherwise the search plans its later turns as if it had seen it.
 - **Make a card that's turned up, or that this player draws, a move** with no alternative, whose code is the card. The tree then branches on it. If you don't, a reused tree's statistics mix all the cards that it might have been.
-- **To abandon a playout,** return null from `deal` or false from `play`. It changes no counts, so a move is judged only by its playouts that finish. Score a draw as a finished game.
+- **To abandon a playout,** return null from `deal` or false from `play`. It changes no counts, so a move is judged only by its playouts that finish or are estimated. Score a draw as a finished game.
 - **Keep scores in proportion.** Moves are compared against the whole range of a side's scores, so a penalty of thousands hides a difference of a point. Leave a forbidden move out of the list instead.
 - **The budget is playouts and not time,** so that a seed repeats. To stay within a frame, call `search` several times with a few each. The first few may all be abandoned, so take `nothing_finished` as a reason to search more.
+- **Earlier searches are part of the history.** A reused tree holds their work, so a reloaded game replays only if it repeats the same searches, or uses a new tree each turn.
 - **An exception from your game** comes out of `search`, and the tree is still usable.
 
-In whist, a playout from the first trick takes about 7 µs, and adds about 160 bytes to the tree. With 500 playouts a move, it takes 8.5 of the 13 tricks from random players, and 7.0 from ones that win each trick as cheaply as they can. As in any search of this kind, it doesn't bluff or read anything into others' choices, unless your deals do.
+In whist, a playout from the first trick takes about 7 µs, and adds about 200 bytes to the tree. With 500 playouts a move, it takes 8.5 of the 13 tricks from random players, and 7.0 from ones that win each trick as cheaply as they can. As in any search of this kind, it doesn't bluff or read anything into others' choices, unless your deals do.
+
+## Guide long playouts
+Random play almost never ends some games. Your Deal can help in two optional ways, which work alone or together. A playout is *beyond the tree* once it has made a move that's new to the tree.
+
+**Weights say which moves are sensible.** Override both of these:
+```cpp
+bool has_playout_weights() const override { return true; }
+double playout_weight(nopeek::Move move) const override { return breaks_a_meld(move) ? 1 : 50; }
+```
+Beyond the tree, each side's moves are drawn in proportion to their weights, independently of the deal's dice. If all are 0, chances are even. Inside the tree they play no part, so the search can overrule a poor rule of thumb. Any finite weight from 0 up works, and any other ends the search with `bad_weights`.
+
+**Estimates say who's ahead.** Set `Settings::look_ahead`, and override this:
+```cpp
+void playout_estimate(std::vector<double> &scores) const override {
+  if (!is_mid_trick()) scores = {likely_score(0), likely_score(1)};
+}
+```
+Once a playout has made `look_ahead` moves beyond the tree, which may be 0, its deal is asked for every side's final score. An estimate ends the playout and counts just as final scores do, so give it on the same scale. One that isn't finite ends the search with `bad_scores`.
+
+- Leave the list empty to decline. Play goes on, and you're asked again after each move.
+- A playout that reaches `max_moves` is asked too, wherever it is, and is abandoned only if you decline.
+- A game that's over is scored, and never estimated. While `look_ahead` isn't set, you're never asked.
+- A Decision counts its `finished`, `estimated` and `abandoned` playouts separately. Each alternative's `estimated` is how many of its visits were, including those from earlier turns.
+
+[examples/rummy.hpp](examples/rummy.hpp) uses both, in seven-card rummy for two. Its rule of thumb keeps the hand that needs the fewest cards. This plays the search against that same rule, taking each deal from both seats:
+```sh
+c++ -std=c++17 -O2 -Icpp examples/rummy.cpp dist/libnopeek.a -pthread -o dist/rummy
+dist/rummy 1000
+```
+With 2,000 playouts and a look-ahead of 12, a search took 37 ms, and it won 539 of the 1,000 hands and lost 461. That's a small edge, since chance could move the count by about 30. Of its playouts, 15% finished, 85% were estimated and none was abandoned.
 
 ## What's proved
 These hold for the Stet code, and stop at its C interface. It isn't proved that a call succeeds: indexes and counters inside the library are checked as it runs, and memory can run out.
-- **No peeking.** Suppose that whether your game finds a deal, and all that the deal answers, depend only on what the player knows, the deal's seed and the moves played in it. Then the same tree, side, moves and number of playouts give the same move and statistics, or the same error, and leave the same tree, so this carries on from turn to turn. A tree here includes its seed and settings. It holds even if the real hidden cards decide the order and repeats of any list of moves, or the ids of the view and its deals. That your game doesn't peek is up to you.
+- **No peeking.** Suppose that whether your game finds a deal, and all that the deal answers, including its weights and estimates, depend only on what the player knows, the deal's seed and the moves played in it. Then the same tree, side, moves and number of playouts give the same move and statistics, or the same error, and leave the same tree, so this carries on from turn to turn. A tree here includes its seed and settings. It holds even if the real hidden cards decide the order and repeats of any list of moves, or the ids of the view and its deals. That your game doesn't peek is up to you.
 - A move is only played in a deal that has just listed it as legal.
+- Once a deal has weighed its moves, the one that's played doesn't have a weight of 0 while another has more. It's asked for weights at each move beyond the tree, unless it has said that it has none, and at no other. Telling when a playout is beyond the tree is only tested.
+- An estimate is only asked for if the look-ahead is set, and the deal has just said that it isn't over. A playout's scores are the ones that its deal gave, so an estimate never replaces a real result. A playout that the game gives up is abandoned.
 - There's one deal at a time, and it isn't used after its release. When a search returns, with a move or an error, each of its deals has been released exactly once.
 - A playout that's abandoned or fails adds no node, and changes no count, mean score or scale. It does use up random numbers, and may steer the next playouts elsewhere. That this doesn't mislead the search is only tested.
-- If a search gives a move, it's one of the view's moves, and the alternatives have all of those and no others. The search asked for as many deals as you gave it playouts, and `finished` is the number that reached the end of the game.
+- If a search gives a move, it's one of the view's moves, and the alternatives have all of those and no others. The search asked for as many deals as you gave it playouts, and `finished`, `estimated` and `abandoned` add up to that. The first is the number that reached the end of the game, and the second is the number of estimates that it was given.
 - A search ends, even in a game that could go on forever, as long as each call to your game returns. It leaves the settings as they were.
 - Each step of a playout in the tree notes as legal just the moves that its deal listed, less any that the view lacks at the first step. Counting a step leaves every other move's statistics alone, which at a node with many moves is checked on each lookup. That the right steps are counted at the right nodes is only tested.
 - `advance` keeps the settings and the random numbers, and if it returns false, it keeps nothing that was learned. It refuses just an unknown side, and then changes nothing.
@@ -64,10 +97,12 @@ The compiler also checks that a search reaches nothing but your game, and that m
 
 ## What's only tested
 - That a search gives a move at all when the game is sound, and how good the move is. Small games are compared with best play, whichever of their playouts are abandoned.
-- Which moves a search tries, what a finished playout adds to the counts, including availability, how the alternatives are ranked, and which lines and scores `advance` keeps. Whole searches are compared with a plain model, on games with random rules.
-- All of the C++ wrapper: that it passes on seeds, settings, moves and scores unchanged, its defaults, and that it destroys each deal before it asks for the next. So are exceptions, threads, a search inside another, and releasing the live deal when memory runs out.
-- That other hidden cards give the same move and statistics through the wrapper, over whole games of whist with a reused tree. One of that test's views lets the real cards decide the order and repeats of its moves, and one that really peeks shows that the test can tell.
+- Which moves a search tries, when it asks for an estimate, what a playout adds to the counts, including availability and estimated visits, how the alternatives are ranked, and which lines and scores `advance` keeps. Whole searches are compared with a plain model, on games with random rules.
+- That moves are drawn in proportion to their weights, and independently of the dice.
+- That a game with no weights or estimates gets the moves and statistics that it did before there were any.
+- All of the C++ wrapper: that it passes on seeds, settings, moves, weights, estimates and scores unchanged, its defaults, and that it destroys each deal before it asks for the next. So are exceptions, threads, a search inside another, and releasing the live deal when memory runs out.
+- That other hidden cards give the same move and statistics through the wrapper, over whole games of whist with a reused tree. One of that test's views lets the real cards decide the order and repeats of its moves, and one that really peeks shows that the test can tell. Rummy has a smaller test of the same kind.
 
-Settings, sides and scores are checked on every call, and so is that each deal begins with the view's side and one of its moves. Nothing can check that your deals agree with what the player knows.
+Settings, sides, weights, estimates and scores are checked on every call, and so is that each deal begins with the view's side and one of its moves. Nothing can check that your deals agree with what the player knows.
 
-test/hosts.sh builds the library and runs the C++ tests in cpp/tests/. The Stet tests are in the .tests files. The claim of no peeking is on `Searcher.search`, and blind.stet defines its terms.
+test/hosts.sh and test/guided.sh build the library and run the C++ tests in cpp/tests/. The Stet tests are in the .tests files. The claim of no peeking is on `Searcher.search`, and blind.stet defines its terms.
