@@ -84,7 +84,7 @@ With 2,000 playouts and a look-ahead of 12, a search took 37 ms, and it won 539 
 These hold for the Stet code, and stop at its C interface. It isn't proved that a call succeeds: indexes and counters inside the library are checked as it runs, and memory can run out.
 - **No peeking.** Suppose that whether your game finds a deal, and all that the deal answers, including its weights and estimates, depend only on what the player knows, the deal's seed and the moves played in it. Then the same tree, side, moves and number of playouts give the same move and statistics, or the same error, and leave the same tree, so this carries on from turn to turn. A tree here includes its seed and settings. It holds even if the real hidden cards decide the order and repeats of any list of moves, or the ids of the view and its deals. That your game doesn't peek is up to you.
 - A move is only played in a deal that has just listed it as legal.
-- Once a deal has weighed its moves, the one that's played doesn't have a weight of 0 while another has more. It's asked for weights at each move beyond the tree, unless it has said that it has none, and at no other. Telling when a playout is beyond the tree is only tested.
+- Once a deal has weighed its moves, the one that's played doesn't have a weight of 0 while another has more. That it's asked for weights at just the moves beyond the tree is only tested.
 - An estimate is only asked for if the look-ahead is set, and the deal has just said that it isn't over. A playout's scores are the ones that its deal gave, so an estimate never replaces a real result. A playout that the game gives up is abandoned.
 - There's one deal at a time, and it isn't used after its release. When a search returns, with a move or an error, each of its deals has been released exactly once.
 - A playout that's abandoned or fails adds no node, and changes no count, mean score or scale. It does use up random numbers, and may steer the next playouts elsewhere. That this doesn't mislead the search is only tested.
