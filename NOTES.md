@@ -1,7 +1,7 @@
 # Notes
 
 ## Open questions about the spec
-- **Does "builds unchanged" cover code that names every field or problem?** We take it not to. `Settings`, `Statistics` and `Decision` each have a new last field, and `Problem` a new last case. Braced initializers still build, but a structured binding needs one more name, and a `switch` over every problem may get a warning. The alternative for bindings is to make those three act as tuples of their old fields.
+None.
 
 ## Rules that must always hold
 1. **No peeking.** The same visible history and seed give the same move, whatever the real hidden cards are. A reused tree's earlier searches are part of that history.
@@ -14,8 +14,13 @@
 8. **Beyond the tree, a move of weight 0 is never played while a legal move has more.** A playout is beyond the tree once it has made a move that's new to the tree.
 9. **Every playout is counted once,** as finished, estimated or abandoned.
 10. **An estimate never replaces a real result.**
+11. **The minimum of visits never adds a playout to those that I asked for.**
+12. **With any minimum, splitting a search in two leaves the same move and alternatives.**
 
 ## Other rules that a user would notice
+- One of the player's moves is *short* while it has fewer visits than `min_visits`, counting estimated and kept ones. That's 0 unless it's set, and a negative one is `bad_settings`.
+- A playout begins with the short move that has the fewest visits, and a tie goes to the lower code. One that's being avoided is passed over, and so is one that this deal doesn't list, by rule 2. If that leaves none, the search chooses as it would with no minimum. Only a playout's first move is chosen this way.
+- A search with too few playouts to reach the minimum still answers from what it has.
 - A deal is asked just once whether it has weights, as soon as it's made, so that one without them is no slower. Beyond the tree, even a forced move is weighed. A weight of negative zero is 0.
 - A negative look-ahead is `bad_settings`, and an estimate that lacks a side or has too many is `bad_scores`. A deal that isn't over has to have a side and a move, even where it's about to be estimated.
 - A playout is abandoned if the game finds no deal or gives up on a move, or if it reaches `max_moves` and gets no estimate. Any other is *counted*.
@@ -29,3 +34,4 @@
 - Each search goes on with the tree's random numbers, so a second search at the same turn imagines new deals and may change the move.
 - `max_moves` is 10,000 unless the caller sets it.
 - If the game replaces or destroys a tree during that tree's search, the search still ends as usual, and the old tree is freed then.
+- A new setting or statistic goes last in its struct, so braced initializers still build. Code that names every field or every problem may need a change.
