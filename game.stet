@@ -33,7 +33,7 @@ pub port Game {
 }
 
 pub table Problem   | message: Str {
-  bad_settings      | "sides and max_moves must be 1 or more, look_ahead 0 or more, and exploration finite and above 0"
+  bad_settings      | "sides and max_moves must be 1 or more, look_ahead and min_visits 0 or more, and exploration finite and above 0"
   unknown_side      | "a side is negative, or isn't below the number of sides"
   no_moves          | "a side is to move, but has no legal moves"
   deal_does_not_fit | "a deal doesn't begin with this player to make one of its moves"

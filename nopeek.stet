@@ -36,6 +36,9 @@ pub data Settings {
   // How many moves a playout makes beyond the tree before its deal is asked for an estimate. If
   // this is none, it's never asked.
   look_ahead: Int? = none,
+
+  // Each of the player's moves is *short* while it has fewer visits than this, and is tried first.
+  min_visits: Int = 0,
 }
 
 pub data Decision {
@@ -106,6 +109,7 @@ export fn Searcher.new(settings: Settings) -> Searcher fails Problem uses nothin
   if sides < 1 or settings.max_moves < 1 { fail :bad_settings }
   if not (settings.exploration.is_finite() and settings.exploration > 0.0) { fail :bad_settings }
   if settings.look_ahead is some(moves) and moves < 0 { fail :bad_settings }
+  if settings.min_visits < 0 { fail :bad_settings }
 
   scales = List.filled(sides, Scale.new())
   Searcher {
@@ -420,7 +424,8 @@ fn Searcher.move_in_tree(
     and (step.side, step.move) == (choice.side, result)
     and step.legal == choice.moves
 
-  move = @move_to_try(here, choice, edit playout.rng)
+  short: Move? = if playout.played == 0 { @shortest_move(choice) } else { none }
+  move = short else @move_to_try(here, choice, edit playout.rng)
   playout.played += 1
   playout.node = @tree.child(here, choice.side, move)
   playout.line.push(Step { side: choice.side, legal: choice.moves, move })
@@ -462,6 +467,17 @@ fn Searcher.learn(edit self, playout: Playout) {
   @detours.note_counted(@tree, playout.line)
   @tree.record(playout.line, scores, playout.is_estimate)
   for side, score in scores { @scales[side].include(score) }
+}
+
+// Returns the short move with the fewest visits, of those at the root that this deal allows and
+// that aren't being avoided.
+fn Searcher.shortest_move(self, choice: Choice) -> Move? {
+  if @settings.min_visits == 0 { return none }  // This saves looking up each move twice.
+
+  var options = choice.moves.map(move => @tree.statistics(tree.root, choice.side, move))
+  options.retain(option => not @detours.avoids(tree.root, choice.side, option.move))
+  fewest = try options.min_by(option => (option.visits, option.move))
+  if fewest.visits < @settings.min_visits { fewest.move } else { none }
 }
 
 fn Searcher.move_to_try(self, node: tree.NodeId, choice: Choice, edit rng: random.Rng) -> Move {

@@ -215,6 +215,7 @@ test "bad settings are refused" {
   expect Searcher.new(Settings { ..usual, sides: each(0, -1, Int.max_value()) }) fails :bad_settings
   expect Searcher.new(Settings { ..usual, max_moves: 0 }) fails :bad_settings
   expect Searcher.new(Settings { ..usual, look_ahead: -1 }) fails :bad_settings
+  expect Searcher.new(Settings { ..usual, min_visits: -1 }) fails :bad_settings
   for exploration in [0.0, -1.0, F64.infinity(), 0.0 / 0.0] {
     expect Searcher.new(Settings { ..usual, exploration }) fails :bad_settings
   }
@@ -446,4 +447,130 @@ test "an estimate doesn't hide a deal that has no moves" with Game = fake(["a1 b
   Game.turn.answer_next(:to_move(Choice { side: 1, moves: [] }))
   expect decide([1], Settings { ..usual, look_ahead: 0 }) fails :no_moves
   expect Game.estimate never called
+}
+
+const the_choice = "a1 = 10, a2 = 5, a3 = 0"
+
+fn with_minimum(min_visits: Int, seed: u64, exploration: F64 = 0.7) -> Searcher {
+  Searcher.new(Settings { ..usual, sides: 1, seed, exploration, min_visits })
+}
+
+fn Decision.by_code(self) -> List<Statistics> { @alternatives.sorted_by(option => option.move) }
+fn Decision.visits(self) -> List<Size> { @by_code().map(option => option.visits) }
+
+fn moves_played() -> List<Move> { Game.play.calls.map(call => call.args.move) }
+
+fn repeated(moves: [Move], times: Size) -> List<Move> {
+  List<List<Move>>.filled(times, moves).join([])
+}
+
+test "short moves take turns, however they're listed" (seed: u64) {
+  moves: List<Move> = if each(false, true) { [3, 1, 2, 2] } else { [1, 2, 3] }
+  with Game = fake([moves.map(move => "a{move} = {15 - 5 * move}").join(", ")]) {
+    var searcher = with_minimum(4, seed)
+    decision = searcher.think(moves, 12)
+    expect moves_played() == repeated([1, 2, 3], 4)
+    expect decision.visits() == [4, 4, 4] and decision.move == 1
+    expect decision.by_code().map(option => option.available) == [12, 11, 10]
+  }
+}
+
+test "a search that can't reach the minimum adds no playouts, and still answers" (seed: u64)
+    with Game = fake([the_choice]) {
+  var searcher = with_minimum(each(4, Int.max_value()), seed)
+  decision = searcher.think([1, 2, 3], 5)
+  expect Game.deal.calls.size == 5 and decision.visits() == [2, 2, 1] and decision.move == 1
+}
+
+test "playouts that the minimum doesn't need go to the best move" (seed: u64)
+    with Game = fake([the_choice]) {
+  var whole = with_minimum(50, seed), parts = with_minimum(50, seed), plain = with_minimum(0, seed)
+  decision = whole.think([1, 2, 3], 1000)
+  expect decision.visits() == [900, 50, 50]
+  _ = parts.think([1, 2, 3], 70)
+  expect parts.think([1, 2, 3], 930).alternatives == decision.alternatives
+  expect plain.think([1, 2, 3], 1000).visits() == [985, 11, 4]
+}
+
+test "the minimum is only for this turn, and kept visits count toward it" (seed: u64) {
+  var searcher = with_minimum(20, seed, exploration: 0.01)
+  with Game = fake(["a9 a1 = 10, a9 a2 = 5, a9 a3 = 0"]) { _ = searcher.think([9], 101) }
+  expect searcher.advance(0, 9)
+
+  with Game = fake([the_choice]) {
+    expect searcher.think([1, 2, 3], 0).visits() == [98, 1, 1]
+    expect searcher.think([1, 2, 3], 38).visits() == [98, 20, 20]
+    expect moves_played().last_items(38) == repeated([2, 3], 19)
+    expect searcher.think([1, 2, 3], 10).visits() == [108, 20, 20]
+  }
+}
+
+// Moves 1, 2 and 3 lead to forced moves without end, where the estimates are 10, 5 and 0.
+shared type EndlessGame { first: Move? = none }
+
+EndlessGame is Game {
+  fn deal(self, _view: ViewId, _seed: u64) -> Game.deal { :dealt(0) }
+
+  fn turn(self, _deal: DealId) -> Game.turn {
+    :to_move(Choice { side: 0, moves: if @first is none { [1, 2, 3] } else { [9] } })
+  }
+
+  fn weigh(self, _deal: DealId, _moves: [Move]) -> Game.weigh { :unweighted }
+
+  fn estimate(self, _deal: DealId) -> Game.estimate {
+    :estimated([F64(15 - 5 * (@first else panic("a first move")))])
+  }
+
+  fn play(edit self, _deal: DealId, move: Move) -> Game.play {
+    if @first is none { @first = move }
+    :played
+  }
+
+  fn release(edit self, _deal: DealId) { @first = none }
+}
+
+test "estimated visits count toward the minimum" (seed: u64) with Game = EndlessGame {} {
+  settings = Settings { ..usual, sides: 1, seed, exploration: 0.01, look_ahead: 0, min_visits: 4 }
+  var searcher = Searcher.new(settings)
+  decision = searcher.think([1, 2, 3], 20)
+  expect decision.visits() == [12, 4, 4]
+  expect decision.alternatives.all(option => option.estimated == option.visits)
+}
+
+test "a short move that's being avoided is passed over" (seed: u64)
+    with Game = fake(["a1 = 10, a2 = ?, a3 = 0"]) {
+  var searcher = with_minimum(4, seed)
+  decision = searcher.think([1, 2, 3], 16)
+  expect moves_played() == repeated([1, 2, 3, 2], 4)
+  expect (decision.finished, decision.abandoned) == (8, 8)
+  expect decision.visits() == [4, 0, 4] and decision.move == 1
+
+  // Move 2 is now the only short one, so each detour goes to the best move.
+  expect searcher.think([1, 2, 3], 8).visits() == [8, 0, 4]
+  expect moves_played()[16..] == repeated([1, 2], 4)
+}
+
+test "when every move is being avoided, the minimum plays no part" {
+  var third_moves = Set<Move>()
+  for seed in 0..20 {
+    with Game = fake(["a1 = ?, a2 = ?"]) {
+      var searcher = with_minimum(4, u64(seed))
+      expect searcher.think([1, 2], 3) fails :nothing_finished
+      played = moves_played()
+      expect played[3 * seed..3 * seed + 2] == [1, 2]
+      third_moves.add(played[3 * seed + 2])
+    }
+  }
+
+  expect third_moves == Set.of([1, 2])
+}
+
+test "a short move waits for a deal that allows it, and holds up no other" (seed: u64) {
+  var searcher = with_minimum(4, seed, exploration: 0.01)
+  with Game = fake(["a1 = 10, a3 = 0, a7 = 99"]) {
+    decision = searcher.think([1, 2, 3], 20)
+    expect decision.visits() == [16, 0, 4] and decision.finished == 20
+  }
+
+  with Game = fake([the_choice]) { expect searcher.think([1, 2, 3], 4).visits() == [16, 4, 4] }
 }
