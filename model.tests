@@ -1,7 +1,7 @@
 // Compares whole searches with a plain model, which learns from what the game saw of each playout.
 // It uses only the library's exports.
 import ./game { Choice, Game }
-import ./nopeek { Searcher }
+import ./nopeek { Searcher, Settings }
 import ./random_game {
   Call, Calls, Guidance, Player, Playout, RandomGame, Turn, all_moves, max_moves, settings_for,
   sides,
@@ -23,6 +23,7 @@ data Counts {
 type Model {
   exploration: F64,
   look_ahead: Int?,
+  min_visits: Int,
   counts: Map<Path, Counts> = Map(),
   avoided: Set<Path> = Set(),
   every_score: List<(Side, F64)> = [],
@@ -44,7 +45,27 @@ fn Model.promise(self, path: Path, side: Side, move: Move) -> F64 {
   @scaled_mean(side, counts) + @exploration * doubt
 }
 
+// Returns the short move that a playout has to begin with, if there's one.
+fn Model.owed_move(self, turn: Turn) -> Move? {
+  for visits in 0..@min_visits {
+    for move in all_moves {
+      line: Path = [(turn.side, move)]
+      counts = @counts.get(line) else Counts {}
+      if counts.visits == visits and turn.listed.has(move) and not @avoided.has(line) {
+        return move
+      }
+    }
+  }
+
+  none
+}
+
 fn Model.expect_best_try(self, path: Path, turn: Turn) {
+  if path.is_empty() and @owed_move(turn) is some(move) {
+    expect turn.move == move
+    return
+  }
+
   // If every move is being avoided, then none is.
   is_trapped = turn.listed.all(move => @avoided.has(path + [(turn.side, move)]))
   model = if is_trapped { Model { ..self, avoided: Set() } } else { self }
@@ -195,7 +216,8 @@ fn expect_agreement(seed: u64, calls: [Call], guidance: Guidance = Guidance {}) 
   settings = settings_for(seed, guidance)
   Game.guide(guidance)
   var searcher = Searcher.new(settings)
-  var model = Model { exploration: settings.exploration, look_ahead: settings.look_ahead }
+  Settings { exploration, look_ahead, min_visits, .. } = settings
+  var model = Model { exploration, look_ahead, min_visits }
   for call in calls {
     match call {
       :search(player, playouts) => {
@@ -221,7 +243,27 @@ test "searches weigh and estimate as a plain model does" (
   calls: Calls,
   guidance: Guidance,
 ) {
+  expect_agreement(seed, calls, Guidance { ..guidance, min_visits: 0 })
+}
+
+test "searches make up a minimum of visits as a plain model does" (
+  seed: u64,
+  calls: Calls,
+  guidance: Guidance,
+) {
   expect_agreement(seed, calls, guidance)
+}
+
+test "a minimum agrees with the model over several turns, as moves stop being short" (seed: u64) {
+  player = Player { side: 0, move: 0, others: [true; 4] }
+  next = Player { ..player, side: 1 }
+  calls: List<Call> = [
+    :search(player, 30),
+    :search(player, 30),
+    :follow_last_playout,
+    :search(next, 30),
+  ]
+  expect_agreement(seed, calls, Guidance { min_visits: 5 })
 }
 
 test "a well-grown tree agrees with the model, at each look-ahead" {

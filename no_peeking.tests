@@ -39,12 +39,23 @@ test "hidden cards that show in ids, order and repeats change nothing" (
   expect run(seed, calls, guidance, real) == run(seed, calls, guidance, other)
 }
 
-test "two searches equal one, with weights and estimates" (
+type Split = Int where 0 <= it <= 30
+
+// Leaves out the numbers of playouts, which are for one search alone.
+fn Answer.verdict(self) -> Answer {
+  :decided(decision) = self else return self
+  :decided(Decision { ..decision, finished: 0, estimated: 0, abandoned: 0 })
+}
+
+test "two searches equal one, with weights, estimates and a minimum" (
   seed: u64,
   player: Player,
   guidance: Guidance,
+  first: Split,
 ) {
-  (_, in_parts) = run(seed, [:search(player, 15), :search(player, 15)], guidance, 0)
-  (_, whole) = run(seed, [:search(player, 30)], guidance, 0)
+  (answers, in_parts) =
+    run(seed, [:search(player, first), :search(player, 30 - first)], guidance, 0)
+  (answer, whole) = run(seed, [:search(player, 30)], guidance, 0)
   expect in_parts == whole
+  expect answers[1].verdict() == answer[0].verdict()
 }

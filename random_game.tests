@@ -28,12 +28,20 @@ pub const max_moves = 5
 
 type LookAhead = Int where 0 <= it <= max_moves
 
-// A game may use weights, estimates, both or neither.
-pub data Guidance { has_weights: Bool = false, look_ahead: LookAhead? = none }
+// Some of these are soon reached, and some take several searches.
+type MinVisits = Int where 0 <= it <= 12
+
+// A game may use any of weights, estimates and a minimum of visits.
+pub data Guidance {
+  has_weights: Bool = false,
+  look_ahead: LookAhead? = none,
+  min_visits: MinVisits = 0,
+}
 
 pub fn settings_for(seed: u64, guidance: Guidance) -> Settings {
   exploration = [0.2, 0.7, 3.0][Int(seed % 3)]
-  Settings { sides, seed, exploration, max_moves, look_ahead: guidance.look_ahead }
+  Guidance { look_ahead, min_visits, .. } = guidance
+  Settings { sides, seed, exploration, max_moves, look_ahead, min_visits }
 }
 
 // The weights are those of the listed moves, if the deal gave any.
