@@ -99,6 +99,7 @@ Tree::Tree(int sides, std::uint64_t seed, const Settings &settings) : state_(new
   given.exploration = settings.exploration;
   given.max_moves = settings.max_moves;
   if (settings.look_ahead) given.look_ahead = {true, *settings.look_ahead};
+  given.min_visits = settings.min_visits;
 
   nopeek_SearcherOrProblem made{};
   state_->run([&] { made = nopeek_Searcher_new(&given); });

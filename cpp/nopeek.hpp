@@ -111,6 +111,10 @@ struct Settings {
   // How many moves a playout makes beyond the tree before its deal is asked for an estimate. It may
   // be 0. While it isn't set, no estimate is asked for.
   std::optional<std::int64_t> look_ahead = std::nullopt;
+
+  // Until each of the player's moves has this many visits, playouts begin with the one that has the
+  // fewest. They come out of those that you ask for, which leaves fewer for the best moves.
+  std::int64_t min_visits = 0;
 };
 
 // What's known about one move, from this search and any earlier ones that the tree has kept.

@@ -96,6 +96,14 @@ void many_moves() {
   EXPECT(decision.move == 4999 && decision.alternatives.size() == 5000);
 }
 
+void many_short_moves() {
+  nopeek::Settings settings;
+  settings.min_visits = 2;
+  const auto decision = Tree(1, 1, settings).search(Picks(5000, 2), 10000);
+  EXPECT(decision.move == 4999 && decision.alternatives.size() == 5000);
+  for (const auto &option : decision.alternatives) EXPECT(option.visits == 2);
+}
+
 void a_deep_tree() {
   Tree tree(1, 1);
   EXPECT(tree.search(Picks(1, 5000), 5000).finished == 5000 && tree.size() == 5001);
@@ -114,6 +122,7 @@ void run(const char *name, void (*test)()) {
 int main() {
   run("a million playouts", many_playouts);
   run("5,000 moves at each turn", many_moves);
+  run("5,000 moves with a minimum of visits", many_short_moves);
   run("a new draw in each deal", a_wide_tree);
   run("a tree 5,000 deep", a_deep_tree);
 }

@@ -135,10 +135,31 @@ void a_small_search_holds_its_own_against_the_rule_of_thumb() {
   EXPECT(won >= hands / 4);
 }
 
+// With no minimum, the search hardly looks at the discards that it dislikes.
+void a_minimum_gives_every_discard_its_visits() {
+  nopeek::Dice dice(1);
+  Game game = new_game(dice, 0);
+  while (legal_moves(game).size() < 7 || game.side() != game.viewer) game.play(rule_of_thumb(game));
+
+  auto fewest_visits = [](const nopeek::Decision &decision) {
+    std::int64_t fewest = INT64_MAX;
+    for (const auto &option : decision.alternatives) fewest = std::min(fewest, option.visits);
+    return fewest;
+  };
+
+  Tree plain(2, 1, {0.7, 10000, 12}), whole(2, 1, {0.7, 10000, 12, 200}), parts(2, 1, {0.7, 10000, 12, 200});
+  const auto decision = whole.search(View(game), 2000);
+  EXPECT(fewest_visits(plain.search(View(game), 2000)) < 200 && fewest_visits(decision) == 200);
+  EXPECT(decision.finished + decision.estimated == 2000);
+  parts.search(View(game), 333);
+  EXPECT(same_counts(parts.search(View(game), 1667), decision));
+}
+
 }  // namespace
 
 int main() {
   a_hand_needs_nothing_just_when_it_has_both_melds();
   other_hidden_cards_give_the_same_move();
   a_small_search_holds_its_own_against_the_rule_of_thumb();
+  a_minimum_gives_every_discard_its_visits();
 }
