@@ -424,7 +424,20 @@ fn Searcher.move_in_tree(
     and (step.side, step.move) == (choice.side, result)
     and step.legal == choice.moves
 
-  short: Move? = if playout.played == 0 { @shortest_move(choice) } else { none }
+  // A playout's first move is the shortest, if there's any short move to take.
+  claim if (old playout).played == 0 and @settings.min_visits > 0 {
+    every move in choice.moves {
+      if @is_owed(choice.side, move) { @is_shortest(choice, result) }
+    }
+  }
+
+  // The minimum decides no other move.
+  claim Searcher.move_to_try returned result
+    or ((old playout).played == 0 and @is_owed(choice.side, result))
+
+  // With no minimum, nothing is short, so there's no need to look up each move twice.
+  may_be_short = playout.played == 0 and @settings.min_visits > 0
+  short: Move? = if may_be_short { @shortest_move(choice) } else { none }
   move = short else @move_to_try(here, choice, edit playout.rng)
   playout.played += 1
   playout.node = @tree.child(here, choice.side, move)
@@ -472,7 +485,10 @@ fn Searcher.learn(edit self, playout: Playout) {
 // Returns the short move with the fewest visits, of those at the root that this deal allows and
 // that aren't being avoided.
 fn Searcher.shortest_move(self, choice: Choice) -> Move? {
-  if @settings.min_visits == 0 { return none }  // This saves looking up each move twice.
+  claim if result is some(move) { @is_shortest(choice, move) }
+  claim if result is none {
+    every move in choice.moves { not @is_owed(choice.side, move) }
+  }
 
   var options = choice.moves.map(move => @tree.statistics(tree.root, choice.side, move))
   options.retain(option => not @detours.avoids(tree.root, choice.side, option.move))
@@ -498,6 +514,24 @@ fn check(choice: Choice, sides: Int) fails Problem {
 
 spec fn Searcher.has_counts_of(self, other: Searcher) -> Bool {
   identical(@tree, other.tree) and identical(@scales, other.scales)
+}
+
+spec fn Searcher.visits(self, side: Side, move: Move) -> Size {
+  @tree.statistics(tree.root, side, move).visits
+}
+
+// The move is short, and isn't being avoided.
+spec fn Searcher.is_owed(self, side: Side, move: Move) -> Bool {
+  @visits(side, move) < @settings.min_visits and not @detours.avoids(tree.root, side, move)
+}
+
+// Any other move that's owed a visit has more of them, or as many and a higher code.
+spec fn Searcher.is_shortest(self, choice: Choice, move: Move) -> Bool {
+  choice.moves.has(move) and @is_owed(choice.side, move) and every other in choice.moves {
+    if @is_owed(choice.side, other) {
+      (@visits(choice.side, move), move) <= (@visits(choice.side, other), other)
+    }
+  }
 }
 
 spec fn respects(given: [F64], moves: [Move], move: Move) -> Bool {
