@@ -1,5 +1,5 @@
 // Chooses moves in games with hidden cards, by Monte Carlo tree search over imagined deals.
-part blind
+part blind, splitting
 
 import random
 import ./detours { Detours }

@@ -8,6 +8,7 @@ pub fn draw(count: Size, weights: [F64], edit rng: random.Rng) -> Size fails Pro
   require count > 0
   claim succeeds
     == (weights.size == count and every weight in weights { 0.0 <= weight < F64.infinity() })
+  claim if fails problem { problem == :bad_weights }
   claim if succeeds {
     result < count and (weights[result] > 0.0 or every weight in weights { weight == 0.0 })
   }
