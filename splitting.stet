@@ -117,7 +117,6 @@ proof fn how_a_deal_ends(searcher: Searcher, script: Script, start: Start) {
     identical(run.searcher.settings, searcher.settings)
       and run.outcome is not :failed(:nothing_finished)
   } by {
-    unfold searcher.blind_deal(script, start)
     if searcher.after_draw() is some((drawn, seed, fresh)) {
       how_a_playout_ends(drawn, script, Position { seed, moves: [] }, start, fresh)
     }
