@@ -18,9 +18,6 @@ None.
 12. **With any minimum, splitting a search in two leaves the same move and alternatives.**
 
 ## Other rules that a user would notice
-- One of the player's moves is *short* while it has fewer visits than `min_visits`, counting estimated and kept ones. That's 0 unless it's set, and a negative one is `bad_settings`.
-- A playout begins with the short move that has the fewest visits, and a tie goes to the lower code. One that's being avoided is passed over, and so is one that this deal doesn't list, by rule 2. If that leaves none, the search chooses as it would with no minimum. Only a playout's first move is chosen this way.
-- A search with too few playouts to reach the minimum still answers from what it has.
 - A deal is asked just once whether it has weights, as soon as it's made, so that one without them is no slower. Beyond the tree, even a forced move is weighed. A weight of negative zero is 0.
 - A negative look-ahead is `bad_settings`, and an estimate that lacks a side or has too many is `bad_scores`. A deal that isn't over has to have a side and a move, even where it's about to be estimated.
 - A playout is abandoned if the game finds no deal or gives up on a move, or if it reaches `max_moves` and gets no estimate. Any other is *counted*.

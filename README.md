@@ -80,6 +80,22 @@ dist/rummy 1000
 ```
 With 2,000 playouts and a look-ahead of 12, a search took 37 ms, and it won 539 of the 1,000 hands and lost 461. That's a small edge, since chance could move the count by about 30. Of its playouts, 15% finished, 85% were estimated and none was abandoned.
 
+## Give every move a minimum of visits
+The search hardly looks at moves that it dislikes, so their means are rough. To show a learner what each move is worth, set a minimum, which is otherwise 0:
+```cpp
+nopeek::Settings settings;
+settings.min_visits = 200;
+nopeek::Tree tree(sides, seed, settings);
+```
+One of the player's moves is *short* while it has fewer visits than that. Estimated visits count, and so do those kept from earlier searches and turns. While any is short, each playout begins with the short move that has the fewest visits, and a tie goes to the lower code. The playout's later moves, its counting and the ranking are as usual.
+
+**A minimum leaves fewer playouts for the best moves,** since it adds none to those that you ask for. With three moves that score 10, 5 and 0, a minimum of 50 turns visits of 985, 11 and 4 into 900, 50 and 50. A minimum of 200 for eight discards takes up to 1,600 playouts.
+
+- If there are too few playouts to reach the minimum, the search answers from what it has. So check a move's `visits` before you show its mean.
+- A short move is passed over in a deal that doesn't list it, and while the search is steering around it after an abandoned playout. If they all are, the search chooses as it would with no minimum.
+- A move that's always abandoned stays short, so it keeps taking about half of the playouts, or more.
+- A negative minimum is refused with `bad_settings`.
+
 ## What's proved
 These hold for the Stet code, and stop at its C interface. It isn't proved that a call succeeds: indexes and counters inside the library are checked as it runs, and memory can run out.
 - **No peeking.** Suppose that whether your game finds a deal, and all that the deal answers, including its weights and estimates, depend only on what the player knows, the deal's seed and the moves played in it. Then the same tree, side, moves and number of playouts give the same move and statistics, or the same error, and leave the same tree, so this carries on from turn to turn. A tree here includes its seed and settings. It holds even if the real hidden cards decide the order and repeats of any list of moves, or the ids of the view and its deals. That your game doesn't peek is up to you.
@@ -88,7 +104,9 @@ These hold for the Stet code, and stop at its C interface. It isn't proved that 
 - An estimate is only asked for if the look-ahead is set, and the deal has just said that it isn't over. A playout's scores are the ones that its deal gave, so an estimate never replaces a real result. A playout that the game gives up is abandoned.
 - There's one deal at a time, and it isn't used after its release. When a search returns, with a move or an error, each of its deals has been released exactly once.
 - A playout that's abandoned or fails adds no node, and changes no count, mean score or scale. It does use up random numbers, and may steer the next playouts elsewhere. That this doesn't mislead the search is only tested.
-- If a search gives a move, it's one of the view's moves, and the alternatives have all of those and no others. The search asked for as many deals as you gave it playouts, and `finished`, `estimated` and `abandoned` add up to that. The first is the number that reached the end of the game, and the second is the number of estimates that it was given.
+- If a search gives a move, it's one of the view's moves, and the alternatives have all of those and no others. The search asked for as many deals as you gave it playouts, whatever the minimum, and `finished`, `estimated` and `abandoned` add up to that. The first is the number that reached the end of the game, and the second is the number of estimates that it was given.
+- For a game that doesn't peek, two searches in a row leave the same tree as one with all of their playouts, and give the same move and alternatives, or the same error. That holds with any minimum, and even if the first of the two ends with `nothing_finished`.
+- The search picks the shortest move to begin a playout, if the deal allows any short move that isn't being avoided. The minimum decides no other pick. This takes the tree's visits and the avoided moves as given. That those are right, and that the pick is what your game is asked to play, is only tested.
 - A search ends, even in a game that could go on forever, as long as each call to your game returns. It leaves the settings as they were.
 - Each step of a playout in the tree notes as legal just the moves that its deal listed, less any that the view lacks at the first step. Counting a step leaves every other move's statistics alone, which at a node with many moves is checked on each lookup. That the right steps are counted at the right nodes is only tested.
 - `advance` keeps the settings and the random numbers, and if it returns false, it keeps nothing that was learned. It refuses just an unknown side, and then changes nothing.
@@ -99,10 +117,10 @@ The compiler also checks that a search reaches nothing but your game, and that m
 - That a search gives a move at all when the game is sound, and how good the move is. Small games are compared with best play, whichever of their playouts are abandoned.
 - Which moves a search tries, when it asks for an estimate, what a playout adds to the counts, including availability and estimated visits, how the alternatives are ranked, and which lines and scores `advance` keeps. Whole searches are compared with a plain model, on games with random rules.
 - That moves are drawn in proportion to their weights, and independently of the dice.
-- That a game with no weights or estimates gets the moves and statistics that it did before there were any.
+- That a game with no weights, estimates or minimum gets the moves and statistics that it did before there were any.
 - All of the C++ wrapper: that it passes on seeds, settings, moves, weights, estimates and scores unchanged, its defaults, and that it destroys each deal before it asks for the next. So are exceptions, threads, a search inside another, and releasing the live deal when memory runs out.
 - That other hidden cards give the same move and statistics through the wrapper, over whole games of whist with a reused tree. One of that test's views lets the real cards decide the order and repeats of its moves, and one that really peeks shows that the test can tell. Rummy has a smaller test of the same kind.
 
 Settings, sides, weights, estimates and scores are checked on every call, and so is that each deal begins with the view's side and one of its moves. Nothing can check that your deals agree with what the player knows.
 
-test/hosts.sh and test/guided.sh build the library and run the C++ tests in cpp/tests/. The Stet tests are in the .tests files. The claim of no peeking is on `Searcher.search`, and blind.stet defines its terms.
+test/hosts.sh and test/guided.sh build the library and run the C++ tests in cpp/tests/. The Stet tests are in the .tests files. The claim of no peeking is on `Searcher.search`, and blind.stet defines its terms. splitting.stet builds on it.
