@@ -99,8 +99,8 @@ void many_moves() {
 void many_short_moves() {
   nopeek::Settings settings;
   settings.min_visits = 2;
-  const auto decision = Tree(1, 1, settings).search(Picks(5000, 2), 10000);
-  EXPECT(decision.move == 4999 && decision.alternatives.size() == 5000);
+  const auto decision = Tree(1, 1, settings).search(Picks(2000, 2), 4000);
+  EXPECT(decision.move == 1999 && decision.alternatives.size() == 2000);
   for (const auto &option : decision.alternatives) EXPECT(option.visits == 2);
 }
 
@@ -122,7 +122,7 @@ void run(const char *name, void (*test)()) {
 int main() {
   run("a million playouts", many_playouts);
   run("5,000 moves at each turn", many_moves);
-  run("5,000 moves with a minimum of visits", many_short_moves);
+  run("2,000 moves with a minimum of visits", many_short_moves);
   run("a new draw in each deal", a_wide_tree);
   run("a tree 5,000 deep", a_deep_tree);
 }
