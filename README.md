@@ -97,24 +97,28 @@ One of the player's moves is *short* while it has fewer visits than that. Estima
 - A negative minimum is refused with `bad_settings`.
 
 ## What's proved
-These hold for the Stet code, and stop at its C interface. It isn't proved that a call succeeds: indexes and counters inside the library are checked as it runs, and memory can run out.
-- **No peeking.** Suppose that whether your game finds a deal, and all that the deal answers, including its weights and estimates, depend only on what the player knows, the deal's seed and the moves played in it. Then the same tree, side, moves and number of playouts give the same move and statistics, or the same error, and leave the same tree, so this carries on from turn to turn. A tree here includes its seed and settings. It holds even if the real hidden cards decide the order and repeats of any list of moves, or the ids of the view and its deals. That your game doesn't peek is up to you.
-- A move is only played in a deal that has just listed it as legal.
-- Once a deal has weighed its moves, the one that's played doesn't have a weight of 0 while another has more. That it's asked for weights at just the moves beyond the tree is only tested.
-- An estimate is only asked for if the look-ahead is set, and the deal has just said that it isn't over. A playout's scores are the ones that its deal gave, so an estimate never replaces a real result. A playout that the game gives up is abandoned.
-- There's one deal at a time, and it isn't used after its release. When a search returns, with a move or an error, each of its deals has been released exactly once.
-- A playout that's abandoned or fails adds no node, and changes no count, mean score or scale. It does use up random numbers, and may steer the next playouts elsewhere. That this doesn't mislead the search is only tested.
-- If a search gives a move, it's one of the view's moves, and the alternatives have all of those and no others. The search asked for as many deals as you gave it playouts, whatever the minimum, and `finished`, `estimated` and `abandoned` add up to that. The first is the number that reached the end of the game, and the second is the number of estimates that it was given.
-- For a game that doesn't peek, two searches in a row leave the same tree as one with all of their playouts, and give the same move and alternatives, or the same error. That holds with any minimum, and even if the first of the two ends with `nothing_finished`.
-- The search picks the shortest move to begin a playout, if the deal allows any short move that isn't being avoided. The minimum decides no other pick. This takes the tree's visits and the avoided moves as given. That those are right, and that the pick is what your game is asked to play, is only tested.
-- A search ends, even in a game that could go on forever, as long as each call to your game returns. It leaves the settings as they were.
-- Each step of a playout in the tree notes as legal just the moves that its deal listed, less any that the view lacks at the first step. Counting a step leaves every other move's statistics alone, which at a node with many moves is checked on each lookup. That the right steps are counted at the right nodes is only tested.
-- `advance` keeps the settings and the random numbers, and if it returns false, it keeps nothing that was learned. It refuses just an unknown side, and then changes nothing.
+These hold for the Stet code, and stop at its C interface. It isn't proved that a call succeeds: indexes and counters inside the library are checked as it runs, and memory can run out. A tree here includes its seed and settings. That a new tree takes the ones that you give it is only tested.
+
+Your game *doesn't peek* if its answers depend only on what the player knows, the deal's dice and the moves played in that deal. That includes whether it finds a deal, and its weights and estimates. Keeping to this is up to you.
+
+- **No peeking.** For a game that doesn't peek, the same tree, view and number of playouts give the same move and statistics, or the same error. They leave the same tree, so this carries on from turn to turn. It holds even if the real hidden cards decide the order and repeats of a list of moves, or the addresses of the view and its deals.
+- **Only legal moves are tried.** A move is only played in a deal that has just listed it.
+- **Every deal is released exactly once** by the time that a search returns, with a move or an error. There's one deal at a time, and it isn't used after its release.
+- **An abandoned playout changes no counts.** Nor does one that fails. Neither adds a node, or changes a mean score or the range of scores. A playout that your game gives up is always abandoned. It does use up random numbers, and may steer the next playouts elsewhere. That can mislead the search: if an opponent's best reply is usually abandoned, a losing move can look good (see [REVIEWS.md](REVIEWS.md)).
+- **You can play the move that you get.** It's one of the view's moves, and the alternatives have all of those and no others. That it's the first of them is only tested.
+- **Every playout is counted once.** A search that gives a move asked for as many deals as you gave it playouts, whatever the minimum. `finished` is how many reached the end of the game, `estimated` is how many gave an estimate, and `abandoned` is the rest.
+- **A search can be split in two,** with any minimum. For one view of a game that doesn't peek, two searches in a row leave the same tree as one with all of their playouts. The second gives the same move and alternatives as that one, or the same error. The first may end with `nothing_finished`, but not with any other error or an exception.
+- **Short moves come first.** A playout begins with the least visited short move, of those that its deal lists and that the search isn't steering around. Only that pick is proved. It's only tested that the visits and the steering behind it are right, that your game is asked to play it, and that the minimum affects no other move.
+- **A move of weight 0 isn't played while another has more,** once a deal has weighed them. That it's asked for weights at just the moves beyond the tree is only tested.
+- **An estimate never replaces a real result.** One is only asked for if the look-ahead is set, and the deal has just said that it isn't over. A playout ends with the scores that its deal gave. That those go into the means is only tested.
+- **A move isn't judged by deals where it couldn't be played.** Two parts of this are proved. At each turn in the tree, a playout notes just the moves that its deal listed, less any that the view lacks at the first turn. Counting that turn changes no move that wasn't noted, though where a turn has many moves, this rests on a check at each lookup. That each turn is counted at the right place in the tree is only tested.
+- **A search ends,** even in a game that could go on forever, as long as each call to your game returns. It leaves the settings as they were.
+- **`advance` keeps the settings and the random numbers.** If it returns false, it keeps nothing that was learned. It refuses only an unknown side, and then changes nothing.
 
 The compiler also checks that a search reaches nothing but your game, and that making or advancing a tree reaches nothing at all. So the library has no clock or randomness of its own beyond the seed.
 
 ## What's only tested
-- That a search gives a move at all when the game is sound, and how good the move is. Small games are compared with best play, whichever of their playouts are abandoned.
+- That a search gives a move at all when the game is sound, and how good the move is. Small games are compared with best play, with each ending abandoned in up to three deals out of four.
 - Which moves a search tries, when it asks for an estimate, what a playout adds to the counts, including availability and estimated visits, how the alternatives are ranked, and which lines and scores `advance` keeps. Whole searches are compared with a plain model, on games with random rules.
 - That moves are drawn in proportion to their weights, and independently of the dice.
 - That a game with no weights, estimates or minimum gets the moves and statistics that it did before there were any.
