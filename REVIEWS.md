@@ -48,3 +48,46 @@ In a scratch copy, `stet prove` still passed with these four slips at once, so R
 - Scores are negated as they're counted.
 - A new tree turns on a look-ahead that wasn't asked for.
 - The last of the alternatives is returned as the move.
+
+## 2027-01-08, at b6a4006
+This second review looked at what the first didn't: turns that follow `advance`, what the other sides know, the examples, and other ways to build a caller. One bug was found. The code hasn't changed since the first review, so that one's bug is still open. All trials were C++ callers, with the default settings.
+
+### Bug: a reused tree overrules this turn's deals about what an opponent's choice means
+README.md says that the search doesn't "read anything into others' choices, unless your deals do". With a reused tree, it does when the deals don't, and it can lose what they read when they do.
+
+Both inputs have two sides, and what one gains the other loses. Side 0 makes a forced move 0, side 1 chooses move 1 or 2, and side 0 then chooses move 1 or 2, which ends the game. Make a `Tree(2, seed)`, search at the first turn, call `advance(0, 0)` and `advance(1, 1)`, and search again with as many playouts. Scores are side 0's.
+
+**Input A, where the deals read the bid.** Side 1's moves are bids, and both are always legal. Side 0's move 1 draws, with 0.5. Its move 2 scores 0 if side 1 is strong, and 1 otherwise. At the first turn, side 1 is strong when `dice.below(10)` is 0. Bid 1 shows strength, so after it the view deals only strong hands.
+- **The right answer** is move 1, since move 2 loses in every deal that the view gives.
+- **The program,** with seed 0 and 2,000 playouts, recommends move 2, with a mean of 0.51. That search tried it 795 times, and lost them all.
+
+**Input B, where the deals read nothing.** At both turns, side 1 has an ace when `dice.below(2)` is 1. Its move 1 is a pass, which is always legal. Its move 2 is listed only with the ace, and ends the game with -1. After a pass, side 0's move 1 scores a sure 0.6. Its move 2 scores 0 against the ace, and 1 otherwise.
+- **The right answer** is move 1, since move 2 is worth 0.5 in these deals.
+- **The program,** with seed 0 and 2,000 playouts, recommends move 2, with a mean of 0.68. It plays as if a pass made the ace unlikely.
+
+This is how many of the seeds 0 to 99 choose move 2:
+
+| Playouts in each search | 200 | 2,000 | 20,000 |
+|-|-|-|-|
+| A, with the reused tree | 69 | 87 | 94 |
+| A, with a new tree at the last turn | 0 | 0 | 0 |
+| B, with the reused tree | 100 | 100 | 100 |
+| B, with a new tree at the last turn | 1 | 0 | 0 |
+
+A minimum of 200 doesn't help in A. The owner could want B's guess, but README.md rules it out, and tells every caller to reuse its trees. Whist's results show no harm: with 500 playouts a move, reused trees took 6.49 of the 13 tricks from new ones, over 3,000 hands.
+
+### For the owner to decide
+The first two may be the price of one tree for all deals, but README.md warns of neither. A million playouts gave the same answers, with seed 0.
+- **Opponents are imagined as not looking at their own cards,** except for which moves are legal. Move 1 draws, with 0.5. After move 2, the opponent wins by naming the suit of its own card, and may name any of the four. Move 2 is a sure loss, but 99 of 100 seeds recommend it at 2,000 playouts, and its mean settles at 0.75. Calling or folding in poker is a choice of this kind.
+- **Opponents are imagined as seeing the player's face-down card.** The player takes a sure 0.25, or hides one of four cards and scores 1 unless the opponent guesses it. Hiding is worth 0.75, but all 100 seeds take the 0.25, and hiding's mean falls below 0.05. README.md's advice covers only another player's face-down move.
+- **A player that can't lose may never finish the game.** With one side, move 1 passes, and move 2 wins with a score of 1. Their means tie, so the lower code is chosen. With 2,000 playouts and a new tree each turn, all of 20 games were still passing after 300 turns. With a reused tree none was, but 2 were at 200 playouts. Taking 0.001 off the score for each move made it choose the win.
+- **`advance` keeps most of the memory of the lines that it drops.** After 3 million playouts of whist and eight real moves, a tree of 5 nodes held 410 MB, from about 630. Later searches use it again, and destroying the tree frees it.
+- **The whist example's deals are uneven once two other players lack a suit.** Of 77,241 such positions from random play, 3,350 had a card whose chance of being in some hand was off by more than 0.1, and the worst by 0.26. Every deal was consistent, and at least 19% of tries found one.
+- **A huge constant in every score hides the differences.** Three moves score an extra point in 45%, 50% and 55% of deals, with 20,000 playouts. Adding 1e9 to all scores misled none of 50 seeds, 1e12 misled 1, and 1e14 misled 27.
+
+### Tried, and found right
+- 300 whist endings of four tricks with open hands and a reused tree, against an exact solver. All 4,800 moves were best ones.
+- Rummy took all of 1,308 chances to win in that turn, with 100 to 2,000 playouts. `rummy 1000` gave README.md's 539 wins and 461 losses.
+- A hand of whist gave the same statistics with `-O0`, `-ffast-math`, `-flto -static`, `-fshort-enums`, C++20 and C++23, and on eight threads under ThreadSanitizer. So it did before and after `main`, after a fork, on a stack of 32 KB, and in two plugins that were loaded, unloaded and loaded again.
+- Seven orders and patterns of codes, with up to 65,536 moves, of which none was slow. Neither was any of 30,000 searches of 100 playouts on one growing tree.
+- Games where up to 12 of 14 moves are always abandoned still got the best move. The first 1,000 seeds shared no dice among a million deals.
