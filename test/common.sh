@@ -14,8 +14,10 @@ build() {
     "$out/$name-rt.o" "$out/libnopeek.a" -pthread -o "$out/$name"
 }
 
-# The sanitizers catch a deal that leaks, is freed twice or is used after its release.
+# The sanitizers catch a deal that leaks, is freed twice or is used after its release, and one that
+# uses a local of a call that has returned.
 checked="-O1 -g -fsanitize=address,undefined -fno-sanitize-recover=all"
+export ASAN_OPTIONS=detect_stack_use_after_return=1
 
 # Usage: run_side_by_side NAME...
 run_side_by_side() {

@@ -327,6 +327,52 @@ void trees_on_several_threads_do_not_disturb_each_other() {
   for (auto &thread : threads) thread.join();
 }
 
+// Three forced moves. A deal holds on to its dice and to a copy of them, and rolls both before and
+// after `on_play`, and as it's released.
+struct LateRolls : March {
+  std::function<bool()> on_play = [] { return true; };
+  mutable int agreed = 0;
+
+  struct Imagined : March {
+    const LateRolls &view;
+    nopeek::Dice &held, copy;
+
+    Imagined(const LateRolls &view, nopeek::Dice &dice) : March(3), view(view), held(dice), copy(dice) {}
+    ~Imagined() override { roll(); }
+
+    void roll() { view.agreed += held.next() == copy.next(); }
+
+    bool play(Move move) override {
+      roll();
+      const bool goes_on = view.on_play();
+      roll();
+      return goes_on && March::play(move);
+    }
+  };
+
+  LateRolls() : March(3) {}
+
+  std::unique_ptr<nopeek::Deal> deal(nopeek::Dice &dice) const override {
+    return std::make_unique<Imagined>(*this, dice);
+  }
+};
+
+void a_deal_may_roll_its_dice_until_it_is_released() {
+  LateRolls finishing, abandoning, throwing, outer, inner;
+  EXPECT(Tree(1, 7).search(finishing, 10).finished == 10 && finishing.agreed == 10 * 7);
+
+  abandoning.on_play = [] { return false; };
+  EXPECT(fails_with(Problem::nothing_finished, [&] { Tree(1, 7).search(abandoning, 10); }));
+  EXPECT(abandoning.agreed == 10 * 3);
+
+  throwing.on_play = []() -> bool { throw nopeek::Error(Problem::no_moves, "the game's own"); };
+  EXPECT(fails_with(Problem::no_moves, [&] { Tree(1, 7).search(throwing, 10); }) && throwing.agreed == 2);
+
+  outer.on_play = [&] { return Tree(1, 8).search(inner, 2).finished == 2; };
+  EXPECT(Tree(1, 7).search(outer, 10).finished == 10);
+  EXPECT(outer.agreed == 10 * 7 && inner.agreed == 30 * 2 * 7);
+}
+
 void dice_repeat_and_reach_every_order() {
   nopeek::Dice dice(0);
   EXPECT(dice.next() == 0xe220a8397b1dcdaf);  // SplitMix64's published first number.
@@ -359,6 +405,7 @@ int main() {
   a_game_may_search_with_another_tree_but_not_the_same_one();
   a_search_outlasts_whatever_its_game_does_to_the_tree();
   trees_on_several_threads_do_not_disturb_each_other();
+  a_deal_may_roll_its_dice_until_it_is_released();
   dice_repeat_and_reach_every_order();
   std::puts("wrapper: passed");
 }
