@@ -24,16 +24,26 @@ struct Gamble : nopeek::View {
   struct Imagined : nopeek::Deal {
     const Gamble &view;
     bool holds_four;
+    nopeek::Dice &dice;
+    mutable nopeek::Dice copy;
     std::vector<Move> played;
 
-    Imagined(const Gamble &view, bool holds_four) : view(view), holds_four(holds_four) { view.dealt++; }
-    ~Imagined() override { view.released++; }
+    Imagined(const Gamble &view, nopeek::Dice &dice)
+        : view(view), holds_four(dice.below(5) == 0), dice(dice), copy(dice) {
+      view.dealt++;
+    }
 
-    bool is_over() const override { view.on_call(); return played.size() == 2; }
-    int side() const override { view.on_call(); return int(played.size()); }
+    ~Imagined() override { roll(); view.released++; }
+
+    // So every test of this game also checks that the dice work for as long as the deal does.
+    void roll() const { EXPECT(dice.next() == copy.next()); }
+    void on_call() const { roll(); view.on_call(); }
+
+    bool is_over() const override { on_call(); return played.size() == 2; }
+    int side() const override { on_call(); return int(played.size()); }
 
     void list_moves(std::vector<Move> &moves) const override {
-      view.on_call();
+      on_call();
       EXPECT(moves.empty());
       if (played.empty()) moves = {1, 2};
       else if (holds_four) moves = {3, 4};
@@ -41,14 +51,14 @@ struct Gamble : nopeek::View {
     }
 
     bool play(Move move) override {
-      view.on_call();
+      on_call();
       EXPECT(played.empty() ? move == 1 || move == 2 : move == 3 || (move == 4 && holds_four));
       played.push_back(move);
       return played.size() == 1 || view.allows_replies;
     }
 
     double score(int side) const override {
-      view.on_call();
+      on_call();
       const double won = played[0] == 2 ? 5 : played[1] == 4 ? 0 : view.prize;
       return side == 0 ? won : -won;
     }
@@ -62,7 +72,7 @@ struct Gamble : nopeek::View {
     EXPECT(dealt == released);
     on_call();
     if (!finds_deals) return nullptr;
-    return std::make_unique<Imagined>(*this, dice.below(5) == 0);
+    return std::make_unique<Imagined>(*this, dice);
   }
 };
 
