@@ -16,6 +16,7 @@ None.
 10. **An estimate never replaces a real result.**
 11. **The minimum of visits never adds a playout to those that I asked for.**
 12. **With any minimum, splitting a search in two leaves the same move and alternatives.**
+13. **A deal's dice work for as long as the deal does.**
 
 ## Other rules that a user would notice
 - A deal is asked just once whether it has weights, as soon as it's made, so that one without them is no slower. Beyond the tree, even a forced move is weighed. A weight of negative zero is 0.

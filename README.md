@@ -38,7 +38,7 @@ game.play(decision.move);
 ```
 `decision.alternatives` has each move's visits, availability and mean score, from best to worst.
 
-- **Not peeking takes both of us.** The library sees only what your View and its deals say. Keep the real hidden cards out of the View, and out of the seed, and take all chance from the `Dice`.
+- **Not peeking takes both of us.** The library sees only what your View and its deals say. Keep the real hidden cards out of the View, and out of the seed, and take all chance from the `Dice`. A Deal may hold on to its dice, which last until it has been released.
 - **A move's code means the same in every deal.** Use the card, and not its place in a hand.
 - **Give another player's face-down move one code,** whatever the card, and have the Deal pick the card. Otherwise the search plans its later turns as if it had seen it.
 - **Make a card that's turned up, or that this player draws, a move** with no alternative, whose code is the card. The tree then branches on it. If you don't, a reused tree's statistics mix all the cards that it might have been.
@@ -122,7 +122,7 @@ The compiler also checks that a search reaches nothing but your game, and that m
 - Which moves a search tries, when it asks for an estimate, what a playout adds to the counts, including availability and estimated visits, how the alternatives are ranked, and which lines and scores `advance` keeps. Whole searches are compared with a plain model, on games with random rules.
 - That moves are drawn in proportion to their weights, and independently of the dice.
 - That a game with no weights, estimates or minimum gets the moves and statistics that it did before there were any.
-- All of the C++ wrapper: that it passes on seeds, settings, moves, weights, estimates and scores unchanged, its defaults, and that it destroys each deal before it asks for the next. So are exceptions, threads, a search inside another, and releasing the live deal when memory runs out.
+- All of the C++ wrapper: that it passes on seeds, settings, moves, weights, estimates and scores unchanged, its defaults, that it destroys each deal before it asks for the next, and that a deal's dice last as long as it does. So are exceptions, threads, a search inside another, and releasing the live deal when memory runs out.
 - That other hidden cards give the same move and statistics through the wrapper, over whole games of whist with a reused tree. One of that test's views lets the real cards decide the order and repeats of its moves, and one that really peeks shows that the test can tell. Rummy has a smaller test of the same kind.
 
 Settings, sides, weights, estimates and scores are checked on every call, and so is that each deal begins with the view's side and one of its moves. Nothing can check that your deals agree with what the player knows.

@@ -15,6 +15,9 @@ struct Search {
   const View &view;
   int sides;
 
+  // The deal may roll these even in its destructor, so they have to be declared before it.
+  Dice dice{0};
+
   // Owning it here releases it even if the library stops for lack of memory.
   std::unique_ptr<Deal> deal{};
   bool has_weights = false;
@@ -169,8 +172,8 @@ extern "C" {
 nopeek_Deal nopeek_Game_deal(std::uint64_t view, std::uint64_t seed) {
   Search &search = search_at(view);
   return search.guard(answer_of<nopeek_Deal>(nopeek_Deal_failed), [&] {
-    Dice dice(seed);
-    auto deal = search.view.deal(dice);
+    search.dice = Dice(seed);
+    auto deal = search.view.deal(search.dice);
     if (!deal) return answer_of<nopeek_Deal>(nopeek_Deal_abandoned);
 
     search.has_weights = deal->has_playout_weights();

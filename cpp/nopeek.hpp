@@ -96,7 +96,8 @@ class View {
   virtual void list_moves(std::vector<Move> &moves) const = 0;
 
   // Imagines a game that agrees with all that the player knows, at this same turn. Take all chance
-  // from the dice. Return null to abandon the playout.
+  // from the dice, which the deal may hold on to and roll until it has been destroyed. Return null
+  // to abandon the playout.
   virtual std::unique_ptr<Deal> deal(Dice &dice) const = 0;
 };
 
