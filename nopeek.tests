@@ -492,16 +492,32 @@ test "playouts that the minimum doesn't need go to the best move" (seed: u64)
   expect plain.think([1, 2, 3], 1000).visits() == [985, 11, 4]
 }
 
-test "the minimum is only for this turn, and kept visits count toward it" (seed: u64) {
+test "kept visits are shown until a move is counted, but don't count toward the minimum" (
+  seed: u64,
+) {
   var searcher = with_minimum(20, seed, exploration: 0.01)
   with Game = fake(["a9 a1 = 10, a9 a2 = 5, a9 a3 = 0"]) { _ = searcher.think([9], 101) }
   expect searcher.advance(0, 9)
 
   with Game = fake([the_choice]) {
     expect searcher.think([1, 2, 3], 0).visits() == [98, 1, 1]
-    expect searcher.think([1, 2, 3], 38).visits() == [98, 20, 20]
-    expect moves_played().last_items(38) == repeated([2, 3], 19)
-    expect searcher.think([1, 2, 3], 10).visits() == [108, 20, 20]
+    decision = searcher.think([1, 2, 3], 1)
+    expect decision.visits() == [1, 1, 1] and decision.move == 1
+    expect searcher.think([1, 2, 3], 59).visits() == [20, 20, 20]
+    expect moves_played().last_items(60) == repeated([1, 2, 3], 20)
+    expect searcher.think([1, 2, 3], 10).visits() == [30, 20, 20]
+  }
+}
+
+test "what was learned about later play adds up from turn to turn" (seed: u64) {
+  var searcher = with_minimum(20, seed, exploration: 0.01)
+  with Game = fake(["a8 a9 a1 = 10, a8 a9 a2 = 5, a8 a9 a3 = 0"]) { _ = searcher.think([8], 102) }
+  expect searcher.advance(0, 8)
+
+  with Game = fake(["a9 a1 = 10, a9 a2 = 5, a9 a3 = 0"]) {
+    expect searcher.think([9], 10).visits() == [10]
+    expect searcher.advance(0, 9)
+    expect searcher.think([1, 2, 3], 0).visits() == [108, 1, 1]
   }
 }
 

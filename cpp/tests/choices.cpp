@@ -1,0 +1,111 @@
+// Tests what the search chooses in small games whose right answer is plain, over a hundred seeds.
+#include <functional>
+
+#include "expect.hpp"
+
+using nopeek::Dice;
+using nopeek::Move;
+using nopeek::Tree;
+
+namespace {
+
+// One way that a deal can go. The score is side 0's, and side 1 gets 1 less that. With no score, the
+// game gives up at the last move.
+struct Line {
+  std::vector<Move> moves;
+  std::optional<double> score;
+};
+
+using Lines = std::vector<Line>;
+
+// A game whose deals are written out in full. `movers` says which side makes each move in turn.
+struct Game : nopeek::View {
+  std::vector<int> movers;
+  std::function<Lines(Dice &)> imagine;
+
+  struct Imagined : nopeek::Deal {
+    const Game &game;
+    Lines lines;
+    std::size_t played = 0;
+
+    Imagined(const Game &game, Dice &dice) : game(game), lines(game.imagine(dice)) {}
+
+    bool is_over() const override { return lines.at(0).moves.size() == played; }
+    int side() const override { return game.movers.at(played); }
+    double score(int side) const override { return side == 0 ? *lines[0].score : 1 - *lines[0].score; }
+
+    void list_moves(std::vector<Move> &moves) const override {
+      for (const Line &line : lines) moves.push_back(line.moves.at(played));
+    }
+
+    bool play(Move move) override {
+      auto is_other = [&](const Line &line) { return line.moves[played] != move; };
+      lines.erase(std::remove_if(lines.begin(), lines.end(), is_other), lines.end());
+      played++;
+      return !is_over() || lines[0].score.has_value();
+    }
+  };
+
+  Game(std::vector<int> movers, std::function<Lines(Dice &)> imagine) : movers(movers), imagine(imagine) {}
+  Game(std::vector<int> movers, Lines lines) : Game(movers, [=](Dice &) { return lines; }) {}
+
+  int side() const override { return movers[0]; }
+
+  void list_moves(std::vector<Move> &moves) const override {
+    Dice dice(0);
+    Imagined(*this, dice).list_moves(moves);
+  }
+
+  std::unique_ptr<nopeek::Deal> deal(Dice &dice) const override {
+    return std::make_unique<Imagined>(*this, dice);
+  }
+};
+
+int seeds_where(const std::function<bool(int seed)> &is_right) {
+  int count = 0;
+  for (int seed = 0; seed < 100; seed++) count += is_right(seed);
+  return count;
+}
+
+// Searches, reports the forced move 0 and side 1's move 1, and searches again.
+nopeek::Decision second_turn(int seed, const Game &first, const Game &second) {
+  Tree tree(2, seed);
+  tree.search(first, 2000);
+  EXPECT(tree.advance(0, 0) && tree.advance(1, 1));
+  return tree.search(second, 2000);
+}
+
+void a_bid_that_shows_strength_is_believed() {
+  for (double against_strength : {0, 1}) {
+    const Game before({0, 1, 0}, [&](Dice &dice) {
+      const double gamble = dice.below(10) == 0 ? against_strength : 1 - against_strength;
+      return Lines{{{0, 1, 1}, 0.5}, {{0, 1, 2}, gamble}, {{0, 2, 1}, 0.5}, {{0, 2, 2}, gamble}};
+    });
+
+    const Game after({0}, Lines{{{1}, 0.5}, {{2}, against_strength}});
+    for (int seed = 0; seed < 100; seed++) {
+      const auto decision = second_turn(seed, before, after);
+      const auto best = decision.alternatives[0], other = decision.alternatives[1];
+      EXPECT(decision.move == (against_strength == 1 ? 2 : 1) && best.visits + other.visits == 2000);
+      EXPECT((best.move == 2 ? best : other).mean_score == against_strength);
+    }
+  }
+}
+
+void nothing_is_read_into_a_pass_unless_the_deals_do() {
+  const Game before({0, 1, 0}, [](Dice &dice) {
+    if (dice.below(2) == 0) return Lines{{{0, 1, 1}, 0.6}, {{0, 1, 2}, 1}};
+    return Lines{{{0, 1, 1}, 0.6}, {{0, 1, 2}, 0}, {{0, 2}, -1}};
+  });
+
+  const Game after({0}, [](Dice &dice) { return Lines{{{1}, 0.6}, {{2}, dice.below(2) == 0}}; });
+  EXPECT(seeds_where([&](int seed) { return second_turn(seed, before, after).move == 1; }) >= 95);
+}
+
+}  // namespace
+
+int main() {
+  a_bid_that_shows_strength_is_believed();
+  nothing_is_read_into_a_pass_unless_the_deals_do();
+  std::puts("choices: passed");
+}
