@@ -18,6 +18,9 @@ data Counts {
   available: Size = 0,
   scores: List<F64> = [],
   abandoned_in_a_row: Size = 0,
+
+  // This is a first move, and no playout of this turn that began with it has been counted.
+  is_from_earlier_turn: Bool = false,
 }
 
 type Model {
@@ -36,11 +39,17 @@ fn Model.scaled_mean(self, side: Side, counts: Counts) -> F64 {
   (counts.scores.sum() / F64(counts.visits) - lowest) / (highest - lowest)
 }
 
+// Returns the counts that decide what's tried.
+fn Model.current(self, path: Path) -> Counts? {
+  counts = try @counts.get(path)
+  if counts.is_from_earlier_turn { none } else { counts }
+}
+
 // How much a move deserves to be tried next.
 fn Model.promise(self, path: Path, side: Side, move: Move) -> F64 {
   line = path + [(side, move)]
   if @avoided.has(line) { return -1.0 }
-  counts = @counts.get(line) else return F64.infinity()
+  counts = @current(line) else return F64.infinity()
   doubt = (F64(counts.available).ln() / F64(counts.visits)).sqrt()
   @scaled_mean(side, counts) + @exploration * doubt
 }
@@ -50,7 +59,7 @@ fn Model.owed_move(self, turn: Turn) -> Move? {
   for visits in 0..@min_visits {
     for move in all_moves {
       line: Path = [(turn.side, move)]
-      counts = @counts.get(line) else Counts {}
+      counts = @current(line) else Counts {}
       if counts.visits == visits and turn.listed.has(move) and not @avoided.has(line) {
         return move
       }
@@ -121,12 +130,14 @@ fn Model.learn(edit self, playout: Playout, players_moves: [Move]) {
   for side, score in scores { @every_score.push((side, score)) }
   for (before, turn) in in_tree {
     edit made = @counts.get_or_insert(before + [(turn.side, turn.move)], Counts {})
+    if made.is_from_earlier_turn { made = Counts {} }
     made.visits += 1
     made.estimated += Int(playout.ending == :estimated)
     made.scores.push(scores[turn.side])
     made.abandoned_in_a_row = 0
     for move in turn.listed {
-      if edit @counts.get(before + [(turn.side, move)]) is some(counts) { counts.available += 1 }
+      edit counts = @counts.get(before + [(turn.side, move)]) else continue
+      if not counts.is_from_earlier_turn { counts.available += 1 }
     }
   }
 }
@@ -137,7 +148,7 @@ fn Model.abandon(edit self, take path: Path) {
   }
 
   while not path.is_empty() and @avoided.has(path) { _ = path.pop() }
-  if @counts.get(path) is some(counts) and counts.abandoned_in_a_row <= counts.visits { return }
+  if @current(path) is some(counts) and counts.abandoned_in_a_row <= counts.visits { return }
   if path.is_empty() { @avoided.clear() } else { @avoided.add(path) }
 }
 
@@ -146,7 +157,11 @@ fn Model.advance(edit self, edit searcher: Searcher, step: (Side, Move)) {
   var kept = Map<Path, Counts>()
   for path, counts in @counts {
     if path.size > 1 and path[0] == step {
-      kept[path[1..]] = Counts { ..counts, abandoned_in_a_row: 0 }
+      kept[path[1..]] = Counts {
+        ..counts,
+        abandoned_in_a_row: 0,
+        is_from_earlier_turn: path.size == 2,
+      }
     }
   }
 
@@ -161,7 +176,10 @@ fn Model.advance(edit self, edit searcher: Searcher, step: (Side, Move)) {
 // How much a move deserves to be recommended.
 fn Model.merit(self, side: Side, move: Move) -> F64 {
   counts = @counts.get([(side, move)]) else return -F64.infinity()
-  @scaled_mean(side, counts) - 1.0 / F64(counts.visits).sqrt()
+  merit = @scaled_mean(side, counts) - 1.0 / F64(counts.visits).sqrt()
+
+  // That's from -1 to 1, so this puts a move after all that have been counted this turn.
+  if counts.is_from_earlier_turn { merit - 3.0 } else { merit }
 }
 
 // Searches, and checks the answer against the model's counts.
@@ -191,7 +209,9 @@ fn Model.expect_alternatives(self, side: Side, alternatives: [Statistics]) {
     expect (option.mean_score - counts.scores.sum() / F64(max(counts.visits, 1))).abs() < 1e-9
     for better in alternatives[..at] {
       expect @merit(side, better.move) + 1e-9 >= @merit(side, option.move)
-      if (better.visits, better.mean_score) == (option.visits, option.mean_score) {
+      if (better.visits, better.mean_score) == (option.visits, option.mean_score)
+          and (@current([(side, better.move)]) is none)
+            == (@current([(side, option.move)]) is none) {
         expect better.move < option.move
       }
     }
@@ -264,6 +284,19 @@ test "a minimum agrees with the model over several turns, as moves stop being sh
     :search(next, 30),
   ]
   expect_agreement(seed, calls, Guidance { min_visits: 5 })
+}
+
+type FewPlayouts = Int where 0 <= it <= 5
+
+test "a turn agrees with the model while only some of the kept moves have been counted" (
+  seed: u64,
+  guidance: Guidance,
+  next: Player,
+  playouts: [FewPlayouts; 3],
+) {
+  forced = Player { side: (next.side + 2) % sides, move: 0, others: [false; 4] }
+  earlier: List<Call> = [:search(forced, 30), :follow_last_playout]
+  expect_agreement(seed, earlier + playouts.map(few => Call.search(next, few)), guidance)
 }
 
 test "a well-grown tree agrees with the model, at each look-ahead" {
