@@ -17,13 +17,15 @@ None.
 11. **The minimum of visits never adds a playout to those that I asked for.**
 12. **With any minimum, splitting a search in two leaves the same move and alternatives.**
 13. **A deal's dice work for as long as the deal does.**
+14. **Once one of my moves has been counted this turn, its visits, availability and mean come from this turn's playouts alone.** A turn begins with a new tree, or with each real move that I report.
+15. **A search in which every playout is abandoned leaves all statistics as they were,** kept ones included.
 
 ## Other rules that a user would notice
 - A deal is asked just once whether it has weights, as soon as it's made, so that one without them is no slower. Beyond the tree, even a forced move is weighed. A weight of negative zero is 0.
 - A negative look-ahead is `bad_settings`, and an estimate that lacks a side or has too many is `bad_scores`. A deal that isn't over has to have a side and a move, even where it's about to be estimated.
 - A playout is abandoned if the game finds no deal or gives up on a move, or if it reaches `max_moves` and gets no estimate. Any other is *counted*.
-- A move whose playouts stop being counted keeps its counts. A later search may spend every playout there, and recommend it from those.
-- The recommended move has the best mean score after a deduction for having few visits. It isn't always the most visited, since in a reused tree that would favor moves that earlier deals happened to allow. An exact tie goes to the lower code.
+- A move whose playouts stop being counted keeps its counts. A later search in the same turn may spend every playout there, and recommend it from those.
+- The recommended move has the best mean score after a deduction for having few visits. It isn't always the most visited, since that would favor the moves that more deals happen to allow. An exact tie goes to the lower code.
 - Each side's scores are scaled by the lowest and highest that it has had in a counted playout, however wide that range is. `advance` starts that scale again from the scores that were counted for the moves that it keeps, so a stake that's no longer in play doesn't affect later turns.
 - At the player's own turn, only moves that both the view and the deal list are tried. A deal that has none of them, is already over or has another side to move ends the search with `deal_does_not_fit`.
 - If none of the view's moves has a counted playout, in this search or a kept one, the search fails with `nothing_finished`, even if there's only one move. A search of 0 playouts just reads the tree.

@@ -50,6 +50,13 @@ game.play(decision.move);
 
 In whist, a playout from the first trick takes about 7 µs, and adds about 200 bytes to the tree. With 500 playouts a move, it takes 8.5 of the 13 tricks from random players, and 7.0 from ones that win each trick as cheaply as they can. As in any search of this kind, it doesn't bluff or read anything into others' choices, unless your deals do.
 
+## Reuse a tree, or take a new one
+A *turn* begins with a new tree, or with each real move that you report to `advance`, and may have many searches. Your deals may have learned something from that move, so the player's moves are tried, ranked and given their minimum by this turn's playouts alone.
+
+Each move shows its kept statistics until this turn's first counted playout that begins with it, which starts them afresh. Until then it ranks after every move that has been counted this turn. So a search that counts nothing still answers from what was kept.
+
+**What was learned about later play is kept, and can be out of date.** So can the range of scores. If a bid has shown a strong hand, the tree may go on expecting the replies of a weak one, until this turn's playouts outweigh the old ones. Take a new tree when a real move changes your deals enough to change the best later play, the stakes, or which lines can finish. Do so too if you change your deals without reporting a move.
+
 ## Guide long playouts
 Random play almost never ends some games. Your Deal can help in two optional ways, which work alone or together. A playout is *beyond the tree* once it has made a move that's new to the tree.
 
@@ -71,7 +78,7 @@ Once a playout has made `look_ahead` moves beyond the tree, which may be 0, its 
 - Leave the list empty to decline. Play goes on, and you're asked again after each move.
 - A playout that reaches `max_moves` is asked too, wherever it is, and is abandoned only if you decline.
 - A game that's over is scored, and never estimated. While `look_ahead` isn't set, you're never asked.
-- A Decision counts its `finished`, `estimated` and `abandoned` playouts separately. Each alternative's `estimated` is how many of its visits were, including those from earlier turns.
+- A Decision counts its `finished`, `estimated` and `abandoned` playouts separately. Each alternative's `estimated` is how many of its visits were.
 
 [examples/rummy.hpp](examples/rummy.hpp) uses both, in seven-card rummy for two. Its rule of thumb keeps the hand that needs the fewest cards. This plays the search against that same rule, taking each deal from both seats:
 ```sh
@@ -87,7 +94,7 @@ nopeek::Settings settings;
 settings.min_visits = 200;
 nopeek::Tree tree(sides, seed, settings);
 ```
-One of the player's moves is *short* while it has fewer visits than that. Estimated visits count, and so do those kept from earlier searches and turns. While any is short, each playout begins with the short move that has the fewest visits, and a tie goes to the lower code. The playout's later moves, its counting and the ranking are as usual.
+One of the player's moves is *short* while it has fewer visits than that. Estimated visits count, and so do those from this turn's earlier searches, but not those from earlier turns. While any is short, each playout begins with the short move that has the fewest visits, and a tie goes to the lower code. The playout's later moves, its counting and the ranking are as usual.
 
 **A minimum leaves fewer playouts for the best moves,** since it adds none to those that you ask for. With three moves that score 10, 5 and 0, a minimum of 50 turns visits of 985, 11 and 4 into 900, 50 and 50. A minimum of 200 for eight discards takes up to 1,600 playouts.
 
@@ -113,6 +120,7 @@ Your game *doesn't peek* if its answers depend only on what the player knows, th
 - **An estimate never replaces a real result.** One is only asked for if the look-ahead is set, and the deal has just said that it isn't over. A playout ends with the scores that its deal gave. That those go into the means is only tested.
 - **A move isn't judged by deals where it couldn't be played.** Two parts of this are proved. At each turn in the tree, a playout notes just the moves that its deal listed, less any that the view lacks at the first turn. Counting that turn changes no move that wasn't noted, though where a turn has many moves, this rests on a check at each lookup. That each turn is counted at the right place in the tree is only tested.
 - **A search ends,** even in a game that could go on forever, as long as each call to your game returns. It leaves the settings as they were.
+- **A turn's moves start from nothing.** After `advance`, the counts that they're tried and ranked by are all 0. It's only tested that just this turn's playouts are then added, and when the kept statistics are shown instead.
 - **`advance` keeps the settings and the random numbers.** If it returns false, it keeps nothing that was learned. It refuses only an unknown side, and then changes nothing.
 
 The compiler also checks that a search reaches nothing but your game, and that making or advancing a tree reaches nothing at all. So the library has no clock or randomness of its own beyond the seed.
@@ -121,7 +129,7 @@ The compiler also checks that a search reaches nothing but your game, and that m
 - That a search gives a move at all when the game is sound, and how good the move is. Small games are compared with best play, with each ending abandoned in up to three deals out of four.
 - Which moves a search tries, when it asks for an estimate, what a playout adds to the counts, including availability and estimated visits, how the alternatives are ranked, and which lines and scores `advance` keeps. Whole searches are compared with a plain model, on games with random rules.
 - That moves are drawn in proportion to their weights, and independently of the dice.
-- That a game with no weights, estimates or minimum gets the moves and statistics that it did before there were any.
+- That a game with no weights, estimates or minimum gets the moves and statistics that it always has, until a real move is reported or a playout is abandoned.
 - All of the C++ wrapper: that it passes on seeds, settings, moves, weights, estimates and scores unchanged, its defaults, that it destroys each deal before it asks for the next, and that a deal's dice last as long as it does. So are exceptions, threads, a search inside another, and releasing the live deal when memory runs out.
 - That other hidden cards give the same move and statistics through the wrapper, over whole games of whist with a reused tree. One of that test's views lets the real cards decide the order and repeats of its moves, and one that really peeks shows that the test can tell. Rummy has a smaller test of the same kind.
 

@@ -37,7 +37,8 @@ pub data Settings {
   // this is none, it's never asked.
   look_ahead: Int? = none,
 
-  // Each of the player's moves is *short* while it has fewer visits than this, and is tried first.
+  // Each of the player's moves is *short*, and is tried first, until it has had this many visits in
+  // the current turn.
   min_visits: Int = 0,
 }
 
@@ -214,7 +215,7 @@ export fn Searcher.search(edit self, view: ViewId, player: Choice, playouts: Siz
 }
 
 // Follows a move that was really made, by any side, and keeps what was learned about the play after
-// it. Returns false if the move was new to the tree, which then starts again.
+// it. This begins a turn. Returns false if the move was new to the tree, which then starts again.
 export fn Searcher.advance(edit self, side: Int, move: Move) -> Bool fails Problem uses nothing {
   claim fails == not 0 <= side < (old @settings).sides
   claim if fails { identical(self, old self) }
@@ -263,13 +264,17 @@ fn Searcher.decide(self, player: Choice, tally: Tally) -> Decision fails Problem
   Decision { move: alternatives[0].move, alternatives, finished, estimated, abandoned }
 }
 
-// Returns what's known about each of a side's moves at the root, from best to worst.
+// Returns what's known about each of a side's moves at the root, from best to worst. Those that
+// haven't been counted this turn come last, with what was kept from earlier turns.
 fn Searcher.alternatives(self, choice: Choice) -> List<Statistics> {
   claim every option in result { choice.moves.has(option.move) }
   claim every move in choice.moves { result.any(option => option.move == move) }
 
   options = choice.moves.map(move => @tree.statistics(tree.root, choice.side, move))
-  policy.ranked(options, @scales[choice.side])
+  counted = options.filter(option => option.visits > 0)
+  waiting = options.filter(option => option.visits == 0)
+  kept = waiting.map(option => @tree.kept_statistics(choice.side, option.move))
+  policy.ranked(counted, @scales[choice.side]) + policy.ranked(kept, @scales[choice.side])
 }
 
 // Plays out one new deal, and counts it unless it's abandoned.

@@ -234,8 +234,7 @@ test "the tree is reused after real moves, but not for a move that the player la
     expect inherited.move == 6 and searcher.think([5, 6, 7], 0).move == 5
     decision = searcher.think([6, 7], 10)
     expect decision.move == 6
-    expect decision.alternatives.sum(x => x.visits)
-      == inherited.alternatives.sum(x => x.visits) + 10
+    expect decision.alternatives.sum(x => x.visits) == 10
 
     // The move is known, but not for this side.
     expect not searcher.advance(1, 6) and searcher.size() == 1

@@ -48,7 +48,7 @@ pub fn ranked(options: [Statistics], scale: Scale) -> List<Statistics> {
 }
 
 // A mean less two standard errors, at the most that the scale allows. The usual ranking is by
-// visits, but in a reused tree that favors the moves that earlier deals happened to allow.
+// visits, but that favors the moves that more deals happen to allow.
 fn lower_bound(option: Statistics, scale: Scale) -> F64 {
   if option.visits == 0 { return 0.0 }
   scale.fraction(option.mean_score) - 1.0 / F64(option.visits).sqrt()

@@ -44,8 +44,14 @@ type EdgeIndex = Map<(Side, Move), Size>
 // The edges are in the order that they were added.
 type Node { edges: List<Edge> = [], index: Box<EdgeIndex>? = none }
 
-// The nodes are in one list, so that nothing recurses, however long a game is.
-pub type Tree { nodes: List<Node> = [Node {}] }
+pub type Tree {
+  // These are in one list, so that nothing recurses, however long a game is.
+  nodes: List<Node> = [Node {}],
+
+  // The root as earlier turns left it. Their deals may have known less than this turn's do, so the
+  // root itself has only this turn's statistics.
+  kept_root: Node = Node {},
+}
 
 pub fn Tree.new() -> Tree { Tree {} }
 
@@ -60,8 +66,14 @@ pub fn Tree.child(self, node: NodeId, side: Side, move: Move) -> NodeId? {
 pub fn Tree.statistics(self, node: NodeId, side: Side, move: Move) -> Statistics {
   claim result.move == move
 
-  at = @nodes[node].find(side, move) else return untried(move)
-  @nodes[node].edges[at].statistics
+  @nodes[node].statistics(side, move)
+}
+
+// Returns what earlier turns learned about a move at the root.
+pub fn Tree.kept_statistics(self, side: Side, move: Move) -> Statistics {
+  claim result.move == move
+
+  @kept_root.statistics(side, move)
 }
 
 // Returns a scale for each side, of the scores that were counted for its moves.
@@ -84,8 +96,8 @@ pub fn Tree.record(edit self, line: [Step], scores: [F64], is_estimate: Bool = f
   }
 }
 
-// Makes the node after this move the root, and drops every other line. If no counted playout began
-// with the move, this empties the tree and returns false.
+// Begins a turn at the node after this move, and drops every other line. If no counted playout has
+// made the move, this empties the tree and returns false.
 pub fn Tree.advance(edit self, side: Side, move: Move) -> Bool {
   claim result or identical(self, Tree.new())
 
@@ -105,6 +117,8 @@ pub fn Tree.advance(edit self, side: Side, move: Move) -> Bool {
     parent += 1
   }
 
+  @kept_root = kept[root]
+  for edit edge in kept[root].edges { edge.statistics = untried(edge.statistics.move) }
   @nodes = kept
   true
 }
@@ -136,6 +150,11 @@ fn Node.find(self, side: Side, move: Move) -> Size? {
   at
 }
 
+fn Node.statistics(self, side: Side, move: Move) -> Statistics {
+  at = @find(side, move) else return untried(move)
+  @edges[at].statistics
+}
+
 fn Edge.is_for(self, side: Side, move: Move) -> Bool { @side == side and @statistics.move == move }
 
 fn Node.count(edit self, step: Step, score: F64, is_estimate: Bool) {
@@ -148,11 +167,13 @@ fn Node.count(edit self, step: Step, score: F64, is_estimate: Bool) {
   for move in step.legal {
     at = @find(step.side, move) else continue
     edit edge = @edges[at]
-    edge.statistics.available += 1
     if move == step.move {
       edge.statistics.add_visit(score, is_estimate)
       edge.scores.include(score)
     }
+
+    // A move that was kept at the root has an edge before its first visit of the turn.
+    if edge.statistics.visits > 0 { edge.statistics.available += 1 }
   }
 }
 

@@ -63,7 +63,8 @@ fn expect_counts(actual: Statistics, playouts: [Playout], path: Path, side: Side
   expect (actual.mean_score * F64(visits) - F64(total)).abs() < 1e-9
 }
 
-fn expect_model(tree: Tree, playouts: [Playout]) {
+fn expect_model(tree: Tree, this_turn: [Playout], kept: [Playout] = []) {
+  playouts = kept + this_turn
   var paths = Set<Path>.of([Path()])
   for playout in playouts {
     for depth in 0..=playout.choices.size { paths.add(playout.path()[..depth]) }
@@ -78,7 +79,11 @@ fn expect_model(tree: Tree, playouts: [Playout]) {
 
     for side in 0..2 {
       for move in 0..3 {
-        expect_counts(tree.statistics(node, side, move), playouts, path, side, move)
+        counted = if node == root { this_turn } else { playouts[..] }
+        expect_counts(tree.statistics(node, side, move), counted, path, side, move)
+        if node == root {
+          expect_counts(tree.kept_statistics(side, move), kept, path, side, move)
+        }
       }
     }
   }
@@ -103,9 +108,9 @@ test "advancing keeps just the playouts that began with the move" (
   }
 
   expect tree.advance(side, move) == not kept.is_empty()
-  expect_model(tree, kept)
+  expect_model(tree, [], kept)
   tree.record_all(later)
-  expect_model(tree, kept + later)
+  expect_model(tree, later, kept)
 }
 
 test "each side's moves are told apart, however many a node has" (codes: Set<Move>) {

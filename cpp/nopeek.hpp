@@ -113,12 +113,13 @@ struct Settings {
   // be 0. While it isn't set, no estimate is asked for.
   std::optional<std::int64_t> look_ahead = std::nullopt;
 
-  // Until each of the player's moves has this many visits, playouts begin with the one that has the
-  // fewest. They come out of those that you ask for, which leaves fewer for the best moves.
+  // Until each of the player's moves has this many visits in a turn, playouts begin with the one that
+  // has the fewest. They come out of those that you ask for, which leaves fewer for the best moves.
   std::int64_t min_visits = 0;
 };
 
-// What's known about one move, from this search and any earlier ones that the tree has kept.
+// What's known about one move, from this turn's searches. Until one of them has counted the move,
+// this is what the tree kept from earlier turns, and the move ranks after those that have been counted.
 struct Statistics {
   Move move;
   std::int64_t visits;         // The finished or estimated playouts that made it.
@@ -178,7 +179,7 @@ class Tree {
   Decision search(const View &view, std::uint32_t playouts);
 
   // Call this for each move that's really made, by any side, to keep what was learned about the play
-  // after it. Returns false if the move was new to the tree, which then starts again.
+  // after it. This begins a turn. Returns false if the move was new to the tree, which then starts again.
   bool advance(int side, Move move);
 
   // How many nodes the tree has, including its root.

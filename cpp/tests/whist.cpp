@@ -144,15 +144,14 @@ void other_hidden_cards_give_the_same_move() {
   EXPECT(different_deals > 100 && different_lists > 80 && cheats_noticed > 80);
 }
 
-// A saved game has to replay after an upgrade. This sums up every decision in ten hands, as they were
-// before the library had weights or estimates. The low move limit abandons some of the playouts.
-void a_game_without_weights_or_estimates_plays_as_it_always_has() {
+// Sums up every decision in ten hands.
+std::uint64_t digest_of_play(bool reuses_tree, std::int64_t max_moves) {
   std::uint64_t digest = 0;
   auto note = [&](std::uint64_t value) { digest = nopeek::Dice(digest ^ value).next(); };
   for (int seed = 0; seed < 10; seed++) {
     nopeek::Dice dice(seed);
     Game game = new_game(dice);
-    Tree tree(2, seed, {0.7, 48});
+    Tree tree(2, seed, {0.7, max_moves});
     while (!game.is_over()) {
       Move move = any_move(game, dice);
       if (game.table.to_play == 0) {
@@ -169,12 +168,22 @@ void a_game_without_weights_or_estimates_plays_as_it_always_has() {
         }
       }
 
-      tree.advance(game.side(), move);
+      if (reuses_tree) tree.advance(game.side(), move);
+      else tree = Tree(2, seed, {0.7, max_moves});
       game.play(move);
     }
   }
 
-  EXPECT(digest == 0x788fa9480d9bb669);
+  return digest;
+}
+
+// A saved game has to replay after an upgrade, unless the rules for its search have been changed.
+void a_saved_game_replays() {
+  // With no real move reported and no line abandoned, this is how the library has always played.
+  EXPECT(digest_of_play(false, 10000) == 0x6f2e0494facee176);
+
+  // The low move limit abandons some of the playouts.
+  EXPECT(digest_of_play(true, 48) == 0x30e5607515f934d6);
 }
 
 // Each deal is played from both sides of the table, so an equal opponent would leave us 6.5 tricks.
@@ -203,7 +212,7 @@ double mean_tricks_against(Move (*opponent)(const Game &, nopeek::Dice &)) {
 }  // namespace
 
 int main() {
-  a_game_without_weights_or_estimates_plays_as_it_always_has();
+  a_saved_game_replays();
   other_hidden_cards_give_the_same_move();
   const double against_chance = mean_tricks_against(any_move);
   const double against_beginners = mean_tricks_against(beginners_move);
