@@ -18,6 +18,8 @@ struct Line {
 
 using Lines = std::vector<Line>;
 
+constexpr std::optional<double> given_up;
+
 // A game whose deals are written out in full. `movers` says which side makes each move in turn.
 struct Game : nopeek::View {
   std::vector<int> movers;
@@ -102,10 +104,53 @@ void nothing_is_read_into_a_pass_unless_the_deals_do() {
   EXPECT(seeds_where([&](int seed) { return second_turn(seed, before, after).move == 1; }) >= 95);
 }
 
+// Adds a move 1 that leads to this many last moves, or that ends the game if there are none.
+Lines with_move_1(int last_moves, std::optional<double> score, Lines lines) {
+  if (last_moves == 0) lines.push_back({{1}, score});
+  for (Move last = 0; last < last_moves; last++) lines.push_back({{1, last}, score});
+  return lines;
+}
+
+Lines after_a_forced_move(Lines lines) {
+  for (Line &line : lines) line.moves.insert(line.moves.begin(), 0);
+  return lines;
+}
+
+void a_favorite_that_stops_finishing_starves_no_other() {
+  for (int last_moves : {0, 1, 40}) {
+    const Game before({0, 0, 0}, after_a_forced_move(with_move_1(last_moves, 1, {{{2}, 0}})));
+    const Game after({0, 0}, with_move_1(last_moves, given_up, {{{2}, 0}}));
+    for (int seed = 0; seed < 100; seed++) {
+      Tree tree(1, seed);
+      tree.search(before, 1001);
+      EXPECT(tree.advance(0, 0));
+      const auto decision = tree.search(after, 900);
+      const auto favorite = decision.alternatives[1];
+      EXPECT(decision.finished >= 300 && decision.move == 2);
+      EXPECT(favorite.move == 1 && favorite.visits == 996 && favorite.mean_score == 1);
+    }
+  }
+}
+
+void forty_dead_ends_starve_no_other_move() {
+  nopeek::Settings settings;
+  settings.min_visits = 50;
+  const Lines sound{{{2}, 0.6}, {{3}, 0.4}};
+  for (int seed = 0; seed < 100; seed++) {
+    Tree tree(1, seed, settings);
+    tree.search(Game({0, 0}, with_move_1(40, 0.5, sound)), 3);
+    const auto decision = tree.search(Game({0, 0}, with_move_1(40, given_up, sound)), 2000);
+    EXPECT(decision.finished >= 667 && decision.move == 2);
+    for (const auto &option : decision.alternatives) EXPECT(option.move == 1 || option.visits >= 50);
+  }
+}
+
 }  // namespace
 
 int main() {
   a_bid_that_shows_strength_is_believed();
   nothing_is_read_into_a_pass_unless_the_deals_do();
+  a_favorite_that_stops_finishing_starves_no_other();
+  forty_dead_ends_starve_no_other_move();
   std::puts("choices: passed");
 }
