@@ -589,3 +589,71 @@ test "a short move waits for a deal that allows it, and holds up no other" (seed
 
   with Game = fake([the_choice]) { expect searcher.think([1, 2, 3], 4).visits() == [16, 4, 4] }
 }
+
+type Few = Int where 1 <= it <= 4
+type Dozens = Int where 0 <= it <= 60
+type Widths = List<Few> where it.size <= 2
+
+// A first move that stops finishing, and how many moves there are at each turn after it.
+data DeadMove { widths: Widths, has_visit: Bool }
+type DeadMoves = List<DeadMove> where 1 <= it.size <= 5
+
+fn DeadMove.lines(self, move: Move) -> List<Text> {
+  var lines: List<Text> = ["a{move}"]
+  for at, width in @widths {
+    side = ["b", "a"][at]
+    lines = lines.flat_map(line => List.filled_by(width, next => "{line} {side}{next}"))
+  }
+
+  lines
+}
+
+test "moves that stop finishing, with one visit or none this turn, leave a third to the rest" (
+  seed: u64,
+  dead: DeadMoves,
+  sound_count: Few,
+  kept_playouts: Dozens,
+  min_visits: Dozens,
+) {
+  moves = List.filled_by(dead.size + sound_count, move => move)
+  lines = moves[..dead.size].flat_map(move => dead[move].lines(move))
+  sound = moves[dead.size..].map(move => "a{move} = 0 1")
+  finishing = lines.map(line => "{line} = 1 0") + sound
+
+  var searcher = Searcher.new(Settings { ..usual, seed, min_visits })
+  with Game = fake([finishing.map(line => "a9 {line}").join(", ")]) {
+    _ = searcher.think([9], 1 + kept_playouts)
+  }
+
+  expect searcher.advance(0, 9)
+  with Game = fake([finishing.join(", ")]) {
+    for move, stopping in dead {
+      if stopping.has_visit { _ = searcher.think([move], 1) }
+    }
+  }
+
+  with Game = fake([(lines.map(line => "{line} = ?") + sound).join(", ")]) {
+    expect searcher.think(moves, 90).finished >= 30
+  }
+}
+
+test "a move is still found to be best when just one of the lines after it finishes" (
+  seed: u64,
+  widths: [Few; 2],
+) {
+  lines = DeadMove { widths, has_visit: false }.lines(1)
+  endings = ["{lines[0]} = 9 0", "a2 = 5 4"] + lines[1..].map(line => "{line} = ?")
+  with Game = fake([endings.join(", ")]) {
+    expect decide([1, 2], Settings { ..usual, seed }).move == 1
+  }
+}
+
+test "a search in which every playout is abandoned leaves the kept statistics as they were" {
+  var searcher = Searcher.new(usual)
+  with Game = fake(["a9 a1 b1 = 1 0, a9 a2 b1 = 0 1"]) { _ = searcher.think([9]) }
+  expect searcher.advance(0, 9)
+  before = with Game = fake(["a1 b1 = 1 0, a2 b1 = 0 1"]) { searcher.think([1, 2], each(0, 1)) }
+  with Game = fake([each("", "a1 = ?, a2 = ?", "a1 b1 = ?, a2 b1 = ?")]) {
+    expect searcher.think([1, 2], 20) == Decision { ..before, finished: 0, abandoned: 20 }
+  }
+}
