@@ -24,13 +24,14 @@ None.
 - A deal is asked just once whether it has weights, as soon as it's made, so that one without them is no slower. Beyond the tree, even a forced move is weighed. A weight of negative zero is 0.
 - A negative look-ahead is `bad_settings`, and an estimate that lacks a side or has too many is `bad_scores`. A deal that isn't over has to have a side and a move, even where it's about to be estimated.
 - A playout is abandoned if the game finds no deal or gives up on a move, or if it reaches `max_moves` and gets no estimate. Any other is *counted*.
-- A move whose playouts stop being counted keeps its counts. A later search in the same turn may spend every playout there, and recommend it from those.
+- A move whose playouts stop being counted keeps its counts. If it's one of mine, it may take as many more playouts as it has visits this turn before it's avoided, and may be recommended from those visits.
 - The recommended move has the best mean score after a deduction for having few visits. It isn't always the most visited, since that would favor the moves that more deals happen to allow. An exact tie goes to the lower code.
 - Each side's scores are scaled by the lowest and highest that it has had in a counted playout, however wide that range is. `advance` starts that scale again from the scores that were counted for the moves that it keeps, so a stake that's no longer in play doesn't affect later turns.
 - At the player's own turn, only moves that both the view and the deal list are tried. A deal that has none of them, is already over or has another side to move ends the search with `deal_does_not_fit`.
 - If none of the view's moves has a counted playout, in this search or a kept one, the search fails with `nothing_finished`, even if there's only one move. A search of 0 playouts just reads the tree.
 - A move that's forced still gets all of its playouts, which grow the tree for later turns.
-- After an abandoned playout, the search steers around that line until a playout is counted. It only avoids a move that has been abandoned more times in a row than it has visits, so abandoning playouts now and then doesn't make any side look careless.
+- After an abandoned playout, the search steers around its first move, and around the last of its later moves that has an alternative. It only avoids a move that has been abandoned more times in a row than it has visits.
+- My avoided moves get another chance when a playout is counted, once the others have had a playout for each of them. A later move gets one when a playout through that point is counted. Both do when there's no way around.
 - Each search goes on with the tree's random numbers, so a second search at the same turn imagines new deals and may change the move.
 - `max_moves` is 10,000 unless the caller sets it.
 - If the game replaces or destroys a tree during that tree's search, the search still ends as usual, and the old tree is freed then.

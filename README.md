@@ -100,8 +100,11 @@ One of the player's moves is *short* while it has fewer visits than that. Estima
 
 - If there are too few playouts to reach the minimum, the search answers from what it has. So check a move's `visits` before you show its mean.
 - A short move is passed over in a deal that doesn't list it, and while the search is steering around it after an abandoned playout. If they all are, the search chooses as it would with no minimum.
-- A move that's always abandoned stays short, so it keeps taking about half of the playouts, or more.
+- A move that's always abandoned stays short, so it keeps taking playouts, as described below.
 - A negative minimum is refused with `bad_settings`.
+
+## When playouts are abandoned
+The search steers around moves that keep being abandoned, and gives them another chance now and then. If some of the player's moves never finish, and each has one visit or none this turn, they take about half of the playouts between them. That leaves at least a third for the sound moves, as long as every deal lists one, and the search has at least ten playouts for each move that doesn't finish.
 
 ## What's proved
 These hold for the Stet code, and stop at its C interface. It isn't proved that a call succeeds: indexes and counters inside the library are checked as it runs, and memory can run out. A tree here includes its seed and settings. That a new tree takes the ones that you give it is only tested.
@@ -128,6 +131,7 @@ The compiler also checks that a search reaches nothing but your game, and that m
 ## What's only tested
 - That a search gives a move at all when the game is sound, and how good the move is. Small games are compared with best play, with each ending abandoned in up to three deals out of four.
 - Which moves a search tries, when it asks for an estimate, what a playout adds to the counts, including availability and estimated visits, how the alternatives are ranked, and which lines and scores `advance` keeps. Whole searches are compared with a plain model, on games with random rules.
+- That moves which stop finishing leave a third of a search to the rest, in generated games.
 - That moves are drawn in proportion to their weights, and independently of the dice.
 - That a game with no weights, estimates or minimum gets the moves and statistics that it always has, until a real move is reported or a playout is abandoned.
 - All of the C++ wrapper: that it passes on seeds, settings, moves, weights, estimates and scores unchanged, its defaults, that it destroys each deal before it asks for the next, and that a deal's dice last as long as it does. So are exceptions, threads, a search inside another, and releasing the live deal when memory runs out.

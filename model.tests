@@ -30,6 +30,9 @@ type Model {
   counts: Map<Path, Counts> = Map(),
   avoided: Set<Path> = Set(),
   every_score: List<(Side, F64)> = [],
+
+  // How many playouts the other first moves get before the avoided ones may have another chance.
+  owed_playouts: Size = 0,
 }
 
 fn Model.scaled_mean(self, side: Side, counts: Counts) -> F64 {
@@ -122,13 +125,14 @@ fn Model.learn(edit self, playout: Playout, players_moves: [Move]) {
   @expect_asked_in_time(playout, edge)
 
   scores = playout.scores else {
-    @abandon(path)
+    @abandon(path, turns)
     return
   }
 
-  @avoided.clear()
+  @owed_playouts = max(@owed_playouts - 1, 0)
   for side, score in scores { @every_score.push((side, score)) }
   for (before, turn) in in_tree {
+    if not before.is_empty() or @owed_playouts == 0 { @reopen(before) }
     edit made = @counts.get_or_insert(before + [(turn.side, turn.move)], Counts {})
     if made.is_from_earlier_turn { made = Counts {} }
     made.visits += 1
@@ -142,14 +146,43 @@ fn Model.learn(edit self, playout: Playout, players_moves: [Move]) {
   }
 }
 
-fn Model.abandon(edit self, take path: Path) {
+fn Model.reopen(edit self, before: Path) {
+  @avoided.retain(line => line[..line.size - 1] != before)
+}
+
+fn Model.is_dead_end(self, path: Path) -> Bool {
+  counts = @current(path) else return true
+  counts.abandoned_in_a_row > counts.visits
+}
+
+fn Model.abandon(edit self, take path: Path, turns: [Turn]) {
   for size in 1..=path.size {
     if edit @counts.get(path[..size]) is some(counts) { counts.abandoned_in_a_row += 1 }
   }
 
-  while not path.is_empty() and @avoided.has(path) { _ = path.pop() }
-  if @current(path) is some(counts) and counts.abandoned_in_a_row <= counts.visits { return }
-  if path.is_empty() { @avoided.clear() } else { @avoided.add(path) }
+  first: Path = path[..1]
+  if @avoided.has(first) {
+    @reopen([])
+    @owed_playouts = 0
+  } else if @is_dead_end(first) {
+    @avoided.add(first)
+    @owed_playouts += 1
+  } else {
+    @owed_playouts = max(@owed_playouts - 1, 0)
+  }
+
+  while path.size > 1 and @is_dead_end(path) {
+    before: Path = path[..path.size - 1]
+    turn = turns[before.size]
+    lines = turn.listed.map(move => before + [(turn.side, move)])
+    if lines.any(line => line != path and not @avoided.has(line)) {
+      @avoided.add(path)
+      return
+    }
+
+    @reopen(before)
+    path = before
+  }
 }
 
 fn Model.advance(edit self, edit searcher: Searcher, step: (Side, Move)) {
@@ -167,6 +200,7 @@ fn Model.advance(edit self, edit searcher: Searcher, step: (Side, Move)) {
 
   @counts = kept
   @avoided.clear()
+  @owed_playouts = 0
   @every_score.clear()
   for path, counts in @counts {
     for score in counts.scores { @every_score.push((path[path.size - 1].0, score)) }
