@@ -145,6 +145,25 @@ void forty_dead_ends_starve_no_other_move() {
   }
 }
 
+// Move 1 draws. Move 2 loses to reply 1, which the game gives up on in some of its deals.
+Game hidden_trap(unsigned percent_given_up) {
+  return Game({0, 1}, [=](Dice &dice) {
+    return Lines{{{1}, 0.5}, {{2, 1}, dice.below(100) < percent_given_up ? given_up : 0}, {{2, 2}, 1}};
+  });
+}
+
+void a_trap_is_seen_though_its_reply_is_usually_abandoned() {
+  EXPECT(seeds_where([](int seed) { return Tree(2, seed).search(hidden_trap(95), 2000).move == 1; }) >= 90);
+  EXPECT(seeds_where([](int seed) { return Tree(2, seed).search(hidden_trap(88), 500).move == 1; }) >= 90);
+}
+
+void a_reply_that_is_never_counted_is_not_judged() {
+  for (int seed = 0; seed < 100; seed++) {
+    const auto decision = Tree(2, seed).search(hidden_trap(100), 2000);
+    EXPECT(decision.move == 2 && decision.alternatives[0].mean_score == 1);
+  }
+}
+
 }  // namespace
 
 int main() {
@@ -152,5 +171,7 @@ int main() {
   nothing_is_read_into_a_pass_unless_the_deals_do();
   a_favorite_that_stops_finishing_starves_no_other();
   forty_dead_ends_starve_no_other_move();
+  a_trap_is_seen_though_its_reply_is_usually_abandoned();
+  a_reply_that_is_never_counted_is_not_judged();
   std::puts("choices: passed");
 }
