@@ -657,3 +657,35 @@ test "a search in which every playout is abandoned leaves the kept statistics as
     expect searcher.think([1, 2], 20) == Decision { ..before, finished: 0, abandoned: 20 }
   }
 }
+
+// Side a wins the points from side b. This reply finishes in only some of twenty deals.
+type Points = Int where 0 <= it <= 2
+type Twentieths = Int where 0 <= it <= 20
+data Reply { points: Points, finishes_in: Twentieths }
+
+fn deal_with(replies: [Reply; 4], twentieth: Int) -> Text {
+  endings = List.filled_by(4, at => {
+    Reply { points, finishes_in } = replies[at]
+    outcome: Text = if twentieth <= finishes_in { "{points} {-points}" } else { "?" }
+    "a{at / 2} b{at % 2} = {outcome}"
+  })
+
+  endings.join(", ")
+}
+
+test "a reply that has been counted is still expected, however seldom it finishes after that" (
+  seed: u64,
+  replies: [Reply; 4],
+) {
+  var searcher = Searcher.new(Settings { ..usual, seed, min_visits: 3 })
+  with Game = fake([deal_with(replies, 0)]) { _ = searcher.think([0, 1], 6) }
+
+  deals = List.filled_by(20, at => deal_with(replies, at + 1))
+  decision = with Game = fake(deals.map(deal => deal[..])) { searcher.think([0, 1], 300) }
+  for option in decision.alternatives {
+    worth = min(replies[2 * option.move].points, replies[2 * option.move + 1].points)
+
+    // Exploring the worse reply gives away at most 12 points in this many playouts.
+    expect (option.mean_score - F64(worth)) * F64(option.visits) < 12.5
+  }
+}

@@ -157,6 +157,47 @@ void a_trap_is_seen_though_its_reply_is_usually_abandoned() {
   EXPECT(seeds_where([](int seed) { return Tree(2, seed).search(hidden_trap(88), 500).move == 1; }) >= 90);
 }
 
+// The same trap, with any number of losing replies and perhaps one that never finishes. There may be
+// forced moves before the replies, and forced moves, a drawn card and a choice after the winning one.
+Game any_trap(Dice &rules, unsigned percent_given_up, bool has_draw) {
+  const std::size_t before = rules.below(3), after = rules.below(4), cards = 1 + rules.below(40);
+  const Move losing_replies = 1 + rules.below(4), endings = 1 + rules.below(4);
+  const bool has_dead_reply = rules.below(4) == 0;
+  std::vector<int> movers{0};
+  while (movers.size() < 10) movers.push_back(movers.size() == 1 + before || rules.below(2));
+
+  return Game(movers, [=](Dice &dice) {
+    auto up_to = [&](Move reply) {
+      std::vector<Move> moves(1 + before, 2);
+      moves.push_back(reply);
+      return moves;
+    };
+
+    Lines lines;
+    if (has_draw) lines.push_back({{1}, 0.5});
+    if (has_dead_reply) lines.push_back({up_to(0), given_up});
+    for (Move reply = 2; reply < 2 + losing_replies; reply++) lines.push_back({up_to(reply), 1});
+
+    Line winning{up_to(1), dice.below(100) < percent_given_up ? given_up : 0};
+    winning.moves.insert(winning.moves.end(), after, 0);
+    winning.moves.insert(winning.moves.end(), {Move(dice.below(cards)), 0});
+    for (; winning.moves.back() < endings; winning.moves.back()++) lines.push_back(winning);
+    return lines;
+  });
+}
+
+void a_trap_of_any_shape_is_seen() {
+  for (unsigned percent : {75, 95}) {
+    auto decide = [&](int seed, bool has_draw) {
+      Dice rules(seed);
+      return Tree(2, seed).search(any_trap(rules, percent, has_draw), 4000);
+    };
+
+    EXPECT(seeds_where([&](int seed) { return decide(seed, true).move == 1; }) >= 95);
+    EXPECT(seeds_where([&](int seed) { return decide(seed, false).alternatives[0].mean_score < 0.5; }) >= 95);
+  }
+}
+
 void a_reply_that_is_never_counted_is_not_judged() {
   for (int seed = 0; seed < 100; seed++) {
     const auto decision = Tree(2, seed).search(hidden_trap(100), 2000);
@@ -172,6 +213,7 @@ int main() {
   a_favorite_that_stops_finishing_starves_no_other();
   forty_dead_ends_starve_no_other_move();
   a_trap_is_seen_though_its_reply_is_usually_abandoned();
+  a_trap_of_any_shape_is_seen();
   a_reply_that_is_never_counted_is_not_judged();
   std::puts("choices: passed");
 }
