@@ -31,6 +31,7 @@ None.
 - If none of the view's moves has a counted playout, in this search or a kept one, the search fails with `nothing_finished`, even if there's only one move. A search of 0 playouts just reads the tree.
 - A move that's forced still gets all of its playouts, which grow the tree for later turns.
 - After an abandoned playout, the search steers around its first move, and around the last of its later moves that has an alternative. It only avoids a move that has been abandoned more times in a row than it has visits.
+- A later move also has to have been abandoned over ten times as often in a row as in any streak that it has come back from this turn. Unless my first move was the only one that the deal allowed, another side's counted reply is only avoided in favor of one whose mean is as good. So if its best reply stops finishing, my move may stop finishing too.
 - My avoided moves get another chance when a playout is counted, once the others have had a playout for each of them. A later move gets one when a playout through that point is counted. Both do when there's no way around.
 - Each search goes on with the tree's random numbers, so a second search at the same turn imagines new deals and may change the move.
 - `max_moves` is 10,000 unless the caller sets it.

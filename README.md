@@ -106,6 +106,10 @@ One of the player's moves is *short* while it has fewer visits than that. Estima
 ## When playouts are abandoned
 The search steers around moves that keep being abandoned, and gives them another chance now and then. If some of the player's moves never finish, and each has one visit or none this turn, they take about half of the playouts between them. That leaves at least a third for the sound moves, as long as every deal lists one, and the search has at least ten playouts for each move that doesn't finish.
 
+**A reply that has never been counted can't be judged.** The search steers around it, so a move that loses only to that reply looks like a win. The same goes for a winning follow-up of the player's own, whose move looks worse than it is, and may hardly be tried again.
+
+Once an opponent's best reply has been counted, a player who has a choice goes on expecting it, however seldom it finishes. But its playouts still have to outweigh those that went around it at first. With 2,000 playouts, about 99 seeds in 100 see a sure loss whose reply is abandoned in 95% of deals, and about 30 do at 99%. If lines that matter seldom finish, give estimates.
+
 ## What's proved
 These hold for the Stet code, and stop at its C interface. It isn't proved that a call succeeds: indexes and counters inside the library are checked as it runs, and memory can run out. A tree here includes its seed and settings. That a new tree takes the ones that you give it is only tested.
 
@@ -114,7 +118,7 @@ Your game *doesn't peek* if its answers depend only on what the player knows, th
 - **No peeking.** For a game that doesn't peek, the same tree, view and number of playouts give the same move and statistics, or the same error. They leave the same tree, so this carries on from turn to turn. It holds even if the real hidden cards decide the order and repeats of a list of moves, or the addresses of the view and its deals.
 - **Only legal moves are tried.** A move is only played in a deal that has just listed it.
 - **Every deal is released exactly once** by the time that a search returns, with a move or an error. There's one deal at a time, and it isn't used after its release.
-- **An abandoned playout changes no counts.** Nor does one that fails. Neither adds a node, or changes a mean score or the range of scores. A playout that your game gives up is always abandoned. It does use up random numbers, and may steer the next playouts elsewhere. That can mislead the search: if an opponent's best reply is usually abandoned, a losing move can look good (see [REVIEWS.md](REVIEWS.md)).
+- **An abandoned playout changes no counts.** Nor does one that fails. Neither adds a node, or changes a mean score or the range of scores. A playout that your game gives up is always abandoned. It does use up random numbers, and may steer the next playouts elsewhere. That has [limits](#when-playouts-are-abandoned).
 - **You can play the move that you get.** It's one of the view's moves, and the alternatives have all of those and no others. That it's the first of them is only tested.
 - **Every playout is counted once.** A search that gives a move asked for as many deals as you gave it playouts, whatever the minimum. `finished` is how many reached the end of the game, `estimated` is how many gave an estimate, and `abandoned` is the rest.
 - **A search can be split in two,** with any minimum. For one view of a game that doesn't peek, two searches in a row leave the same tree as one with all of their playouts. The second gives the same move and alternatives as that one, or the same error. The first may end with `nothing_finished`, but not with any other error or an exception.
@@ -131,7 +135,7 @@ The compiler also checks that a search reaches nothing but your game, and that m
 ## What's only tested
 - That a search gives a move at all when the game is sound, and how good the move is. Small games are compared with best play, with each ending abandoned in up to three deals out of four.
 - Which moves a search tries, when it asks for an estimate, what a playout adds to the counts, including availability and estimated visits, how the alternatives are ranked, and which lines and scores `advance` keeps. Whole searches are compared with a plain model, on games with random rules.
-- That moves which stop finishing leave a third of a search to the rest, in generated games.
+- That moves which stop finishing leave a third of a search to the rest, and that a reply which seldom finishes is still expected, in generated games.
 - That moves are drawn in proportion to their weights, and independently of the dice.
 - That a game with no weights, estimates or minimum gets the moves and statistics that it always has, until a real move is reported or a playout is abandoned.
 - All of the C++ wrapper: that it passes on seeds, settings, moves, weights, estimates and scores unchanged, its defaults, that it destroys each deal before it asks for the next, and that a deal's dice last as long as it does. So are exceptions, threads, a search inside another, and releasing the live deal when memory runs out.

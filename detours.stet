@@ -3,11 +3,20 @@
 // around for a while.
 import ./tree { Move, NodeId, Side, Step, Tree, root }
 
+// A move at one point of the game, whether or not it's in the tree yet.
+type Branch = (NodeId, Side, Move)
+
+// How many of a move's playouts in a row have been abandoned, and the most that ever were before
+// one was counted.
+type Streak { length: Size = 0, longest_ended: Size = 0 }
+
+// A move's second streak is this many times as long as its first about one time in ten, however
+// seldom it finishes. For later ones, that's far rarer.
+const streak_margin = 10
+
 pub type Detours {
   avoided: Map<NodeId, Set<(Side, Move)>> = Map(),
-
-  // How many playouts in a row have been abandoned after reaching each node.
-  streaks: Map<NodeId, Int> = Map(),
+  streaks: Map<Branch, Streak> = Map(),
 
   // Each first move that's avoided owes the others a playout, and none of them gets another chance
   // until that's paid. So however many there are, they take about half of a search.
@@ -26,14 +35,17 @@ pub fn Detours.note_abandoned(edit self, counts: Tree, line: [Step]) {
   var node = root, nodes = List<NodeId>()
   for step in line {
     nodes.push(node)
+    @streaks.get_or_insert((node, step.side, step.move), Streak {}).length += 1
     node = counts.child(node, step.side, step.move) else break
-    @streaks.increment(node)
   }
 
   @steer_first_move(counts, line[0])
   for at in reverse 1..nodes.size {
     if not @is_dead_end(counts, nodes[at], line[at]) { break }
-    if @has_way_around(nodes[at], line[at]) {
+
+    // Passing over another side's best reply could hide a trap from a player who has a choice.
+    could_hide_trap = line[at].side != line[0].side and line[0].legal.size > 1
+    if @has_way_around(counts, nodes[at], line[at], must_be_as_good: could_hide_trap) {
       @avoid(nodes[at], line[at])
       break
     }
@@ -51,8 +63,11 @@ pub fn Detours.note_counted(edit self, counts: Tree, line: [Step]) {
   var node = root
   for step in line {
     if node != root or @owed_playouts == 0 { @reopen(node) }
+    if edit @streaks.get((node, step.side, step.move)) is some(streak) {
+      streak = Streak { length: 0, longest_ended: max(streak.longest_ended, streak.length) }
+    }
+
     node = counts.child(node, step.side, step.move) else break
-    @streaks.swap_remove(node)
   }
 }
 
@@ -76,13 +91,28 @@ fn Detours.avoid(edit self, node: NodeId, step: Step) {
 // Gives every move at a node another chance.
 fn Detours.reopen(edit self, node: NodeId) { @avoided.swap_remove(node) }
 
-// A detour makes a side play a worse move, which is then counted for every move before it. So a
-// move is only avoided once it has been abandoned more times in a row than it has visits.
+// A move looks like a dead end once it has been abandoned more times in a row than it has visits.
+// A detour at a later move is counted for every move before it, so there the streak also has to be
+// much longer than any that the move has come back from.
 fn Detours.is_dead_end(self, counts: Tree, node: NodeId, step: Step) -> Bool {
-  child = counts.child(node, step.side, step.move) else return true
-  @streaks[child] > counts.statistics(node, step.side, step.move).visits
+  streak = @streaks[(node, step.side, step.move)]
+  streak.length > counts.statistics(node, step.side, step.move).visits
+    and (node == root or streak.length > streak_margin * streak.longest_ended)
 }
 
-fn Detours.has_way_around(self, node: NodeId, step: Step) -> Bool {
-  step.legal.any(move => move != step.move and not @avoids(node, step.side, move))
+// Returns whether another move is open. Any is as good as one that has never been counted.
+fn Detours.has_way_around(
+  self,
+  counts: Tree,
+  node: NodeId,
+  step: Step,
+  must_be_as_good: Bool,
+) -> Bool {
+  made = counts.statistics(node, step.side, step.move)
+  step.legal.any(move => {
+    if move == step.move or @avoids(node, step.side, move) { return false }
+    if not must_be_as_good or made.visits == 0 { return true }
+    other = counts.statistics(node, step.side, move)
+    other.visits > 0 and other.mean_score >= made.mean_score
+  })
 }

@@ -17,7 +17,6 @@ data Counts {
   estimated: Size = 0,
   available: Size = 0,
   scores: List<F64> = [],
-  abandoned_in_a_row: Size = 0,
 
   // This is a first move, and no playout of this turn that began with it has been counted.
   is_from_earlier_turn: Bool = false,
@@ -30,6 +29,9 @@ type Model {
   counts: Map<Path, Counts> = Map(),
   avoided: Set<Path> = Set(),
   every_score: List<(Side, F64)> = [],
+
+  // The path of each of this turn's playouts, and whether it was counted.
+  history: List<(Path, Bool)> = [],
 
   // How many playouts the other first moves get before the avoided ones may have another chance.
   owed_playouts: Size = 0,
@@ -124,6 +126,7 @@ fn Model.learn(edit self, playout: Playout, players_moves: [Move]) {
   expect_weights_followed(playout, edge)
   @expect_asked_in_time(playout, edge)
 
+  @history.push((path, playout.scores is not none))
   scores = playout.scores else {
     @abandon(path, turns)
     return
@@ -138,7 +141,6 @@ fn Model.learn(edit self, playout: Playout, players_moves: [Move]) {
     made.visits += 1
     made.estimated += Int(playout.ending == :estimated)
     made.scores.push(scores[turn.side])
-    made.abandoned_in_a_row = 0
     for move in turn.listed {
       edit counts = @counts.get(before + [(turn.side, move)]) else continue
       if not counts.is_from_earlier_turn { counts.available += 1 }
@@ -152,14 +154,25 @@ fn Model.reopen(edit self, before: Path) {
 
 fn Model.is_dead_end(self, path: Path) -> Bool {
   counts = @current(path) else return true
-  counts.abandoned_in_a_row > counts.visits
+  var in_a_row = 0, earlier_streaks = List<Int>()
+  for (line, was_counted) in @history {
+    if line.first_items(path.size) != path { continue }
+    if was_counted { earlier_streaks.push(replace(edit in_a_row, 0)) } else { in_a_row += 1 }
+  }
+
+  in_a_row > counts.visits
+    and (path.size == 1 or earlier_streaks.all(streak => in_a_row > 10 * streak))
+}
+
+// An exact tie matters here, so this rounds as a running mean does.
+fn Model.worth(self, path: Path) -> F64 {
+  counts = @counts.get(path) else return -F64.infinity()
+  var mean = 0.0
+  for at, score in counts.scores { mean += score / F64(at + 1) - mean / F64(at + 1) }
+  mean
 }
 
 fn Model.abandon(edit self, take path: Path, turns: [Turn]) {
-  for size in 1..=path.size {
-    if edit @counts.get(path[..size]) is some(counts) { counts.abandoned_in_a_row += 1 }
-  }
-
   first: Path = path[..1]
   if @avoided.has(first) {
     @reopen([])
@@ -174,7 +187,11 @@ fn Model.abandon(edit self, take path: Path, turns: [Turn]) {
   while path.size > 1 and @is_dead_end(path) {
     before: Path = path[..path.size - 1]
     turn = turns[before.size]
-    lines = turn.listed.map(move => before + [(turn.side, move)])
+    var lines = turn.listed.map(move => before + [(turn.side, move)])
+    if turn.side != turns[0].side and turns[0].listed.size > 1 {
+      lines.retain(line => @worth(line) >= @worth(path))
+    }
+
     if lines.any(line => line != path and not @avoided.has(line)) {
       @avoided.add(path)
       return
@@ -190,16 +207,13 @@ fn Model.advance(edit self, edit searcher: Searcher, step: (Side, Move)) {
   var kept = Map<Path, Counts>()
   for path, counts in @counts {
     if path.size > 1 and path[0] == step {
-      kept[path[1..]] = Counts {
-        ..counts,
-        abandoned_in_a_row: 0,
-        is_from_earlier_turn: path.size == 2,
-      }
+      kept[path[1..]] = Counts { ..counts, is_from_earlier_turn: path.size == 2 }
     }
   }
 
   @counts = kept
   @avoided.clear()
+  @history.clear()
   @owed_playouts = 0
   @every_score.clear()
   for path, counts in @counts {
