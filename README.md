@@ -50,6 +50,13 @@ game.play(decision.move);
 
 In whist, a playout from the first trick takes about 7 µs, and adds about 200 bytes to the tree. With 500 playouts a move, it takes 8.5 of the 13 tricks from random players, and 7.0 from ones that win each trick as cheaply as they can. As in any search of this kind, it doesn't bluff or read anything into others' choices, unless your deals do.
 
+## What opponents are imagined to know
+There's one tree for all deals, and it branches only on moves. That has two limits, which more playouts don't mend:
+- **Opponents act as if they can't see their own cards,** except for which moves are legal. If one can win by naming the suit that it holds, the search expects it to guess, and may choose a sure loss. Calling or folding in poker is a choice of this kind.
+- **Opponents act as if they can see the card that this player puts face down.** If one has to guess which of four it is, the search expects it to be right every time. It then takes a sure 0.25 over a move that's worth 0.75.
+
+The way round both is to have your Deal list just the move that this opponent would make from what it knows. In the first game, that's the suit of its card. In the second, it's one guess, drawn evenly from the deal's dice.
+
 ## Reuse a tree, or take a new one
 A *turn* begins with a new tree, or with each real move that you report to `advance`, and may have many searches. Your deals may have learned something from that move, so the player's moves are tried, ranked and given their minimum by this turn's playouts alone.
 
@@ -143,4 +150,4 @@ The compiler also checks that a search reaches nothing but your game, and that m
 
 Settings, sides, weights, estimates and scores are checked on every call, and so is that each deal begins with the view's side and one of its moves. Nothing can check that your deals agree with what the player knows.
 
-test/hosts.sh and test/guided.sh build the library and run the C++ tests in cpp/tests/. The Stet tests are in the .tests files. The claim of no peeking is on `Searcher.search`, and blind.stet defines its terms. splitting.stet builds on it.
+The scripts in test/ build the library and run the C++ tests in cpp/tests/. The Stet tests are in the .tests files. The claim of no peeking is on `Searcher.search`, and blind.stet defines its terms. splitting.stet builds on it.

@@ -205,6 +205,22 @@ void a_reply_that_is_never_counted_is_not_judged() {
   }
 }
 
+void a_deal_can_let_an_opponent_see_its_own_card() {
+  const Game game({0, 1}, [](Dice &dice) { return Lines{{{1}, 0.5}, {{2, Move(dice.below(4))}, 0}}; });
+  EXPECT(seeds_where([&](int seed) { return Tree(2, seed).search(game, 2000).move == 1; }) == 100);
+}
+
+void a_deal_can_keep_an_opponent_from_seeing_a_face_down_card() {
+  const Game game({0, 1}, [](Dice &dice) {
+    const Move guess = 1 + dice.below(4);
+    Lines lines{{{5}, 0.25}};
+    for (Move card = 1; card <= 4; card++) lines.push_back({{card, guess}, card != guess});
+    return lines;
+  });
+
+  EXPECT(seeds_where([&](int seed) { return Tree(2, seed).search(game, 2000).move != 5; }) == 100);
+}
+
 }  // namespace
 
 int main() {
@@ -215,5 +231,7 @@ int main() {
   a_trap_is_seen_though_its_reply_is_usually_abandoned();
   a_trap_of_any_shape_is_seen();
   a_reply_that_is_never_counted_is_not_judged();
+  a_deal_can_let_an_opponent_see_its_own_card();
+  a_deal_can_keep_an_opponent_from_seeing_a_face_down_card();
   std::puts("choices: passed");
 }
