@@ -224,17 +224,7 @@ export fn Searcher.advance(edit self, side: Int, move: Move) -> Bool fails Probl
   claim identical(self, Searcher { ..old self, tree: @tree, scales: @scales, detours: @detours })
 
   // No earlier playout is left in the counts that the new turn's moves are tried and ranked by.
-  claim if succeeds {
-    every mover: Side, next: Move {
-      identical(@tree.statistics(tree.root, mover, next), Statistics {
-        move: next,
-        visits: 0,
-        estimated: 0,
-        available: 0,
-        mean_score: 0.0,
-      })
-    }
-  }
+  claim if succeeds { @tree.is_root_untried() }
 
   // A tree that starts again has forgotten all that it had learned.
   claim if succeeds and not result {

@@ -100,6 +100,7 @@ pub fn Tree.record(edit self, line: [Step], scores: [F64], is_estimate: Bool = f
 // made the move, this empties the tree and returns false.
 pub fn Tree.advance(edit self, side: Side, move: Move) -> Bool {
   claim result or identical(self, Tree.new())
+  claim @is_root_untried()
 
   new_root = @child(root, side, move) else {
     self = Tree.new()
@@ -121,6 +122,18 @@ pub fn Tree.advance(edit self, side: Side, move: Move) -> Bool {
   for edit edge in kept[root].edges { edge.statistics = untried(edge.statistics.move) }
   @nodes = kept
   true
+}
+
+pub spec fn Tree.is_root_untried(self) -> Bool {
+  @nodes.size > 0 and every edge in @nodes[root].edges {
+    identical(edge.statistics, Statistics {
+      move: edge.statistics.move,
+      visits: 0,
+      estimated: 0,
+      available: 0,
+      mean_score: 0.0,
+    })
+  }
 }
 
 fn Tree.add_child(edit self, node: NodeId, side: Side, move: Move) -> NodeId {
