@@ -347,6 +347,12 @@ test "a turn agrees with the model while only some of the kept moves have been c
   expect_agreement(seed, earlier + playouts.map(few => Call.search(next, few)), guidance)
 }
 
+test "detours agree with the model when most playouts are abandoned" {
+  player = Player { side: 0, move: 0, others: [each(false, true); 4] }
+  Game.give_up_often()
+  expect_agreement(u64(each(0..6)), List<Call>.filled(10, :search(player, 30)))
+}
+
 test "a well-grown tree agrees with the model, at each look-ahead" {
   player = Player { side: 0, move: 0, others: [false; 4] }
   guidance = Guidance { has_weights: true, look_ahead: each(0..=max_moves) }

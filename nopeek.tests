@@ -263,6 +263,15 @@ test "a reply that stops finishing is steered around, once it has had as many ch
   with Game = fake(["a1 b1 = ?, a1 b2 = 9 0"]) { expect searcher.think([1], 300).finished >= 100 }
 }
 
+test "a player with a choice still gets past its own dead favorite, or a reply that has an equal" {
+  (side, other) = each(("a", 8), ("b", 9))
+  rest = "a1 {side}2 = {other} 0, a2 = 0 9"
+  var searcher = Searcher.new(usual)
+  before = with Game = fake(["a1 {side}1 = 9 0, {rest}"]) { searcher.think([1, 2], 50) }
+  later = with Game = fake(["a1 {side}1 = ?, {rest}"]) { searcher.think([1, 2], 300) }
+  expect later.visits()[0] >= before.visits()[0] + 100
+}
+
 test "a search goes on after every move has been abandoned"
     with Game = fake([
       "a1 = ?, a2 = ?",

@@ -70,6 +70,7 @@ pub shared type RandomGame {
   // and the order and repeats of its moves.
   secret: u64,
 
+  chance_of_giving_up: F64 = 0.08,
   has_weights: Bool = false,
   weights_for_next_move: List<F64> = [],
 }
@@ -77,6 +78,8 @@ pub shared type RandomGame {
 pub fn RandomGame.new(secret: u64 = 0) -> RandomGame { RandomGame { secret } }
 
 pub fn RandomGame.guide(edit self, guidance: Guidance) { @has_weights = guidance.has_weights }
+
+pub fn RandomGame.give_up_often(edit self) { @chance_of_giving_up = 0.4 }
 
 pub fn jumbled(moves: [Move], secret: u64) -> List<Move> {
   var dice = random.new(secret)
@@ -162,7 +165,7 @@ pub RandomGame is Game {
     if playout.ending is not none { panic("a playout that has ended makes no more moves") }
     playout.turns.push(Turn { side: choice.side, listed: choice.moves, move, weights })
     var dice = playout.dice(3)
-    if not dice.chance(0.08) { return :played }
+    if not dice.chance(@chance_of_giving_up) { return :played }
     playout.ending = :given_up
     :abandoned
   }
