@@ -25,7 +25,7 @@ None.
 - A negative look-ahead is `bad_settings`, and an estimate that lacks a side or has too many is `bad_scores`. A deal that isn't over has to have a side and a move, even where it's about to be estimated.
 - A playout is abandoned if the game finds no deal or gives up on a move, or if it reaches `max_moves` and gets no estimate. Any other is *counted*.
 - A move whose playouts stop being counted keeps its counts. If it's one of mine, it may take as many more playouts as it has visits this turn before it's avoided, and may be recommended from those visits.
-- The recommended move has the best mean score after a deduction for having few visits. It isn't always the most visited, since that would favor the moves that more deals happen to allow. An exact tie goes to the lower code.
+- Of the moves that have been counted this turn, or else of the kept ones, the recommended move has the best mean score after a deduction for having few visits. It isn't always the most visited, since that would favor the moves that more deals happen to allow. An exact tie goes to the lower code.
 - Each side's scores are scaled by the lowest and highest that it has had in a counted playout, however wide that range is. `advance` starts that scale again from the scores that were counted for the moves that it keeps, so a stake that's no longer in play doesn't affect later turns.
 - At the player's own turn, only moves that both the view and the deal list are tried. A deal that has none of them, is already over or has another side to move ends the search with `deal_does_not_fit`.
 - If none of the view's moves has a counted playout, in this search or a kept one, the search fails with `nothing_finished`, even if there's only one move. A search of 0 playouts just reads the tree.

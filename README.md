@@ -48,7 +48,7 @@ game.play(decision.move);
 - **Earlier searches are part of the history.** A reused tree holds their work, so a reloaded game replays only if it repeats the same searches, or uses a new tree each turn.
 - **An exception from your game** comes out of `search`, and the tree is still usable.
 
-In whist, a playout from the first trick takes about 7 µs, and adds about 200 bytes to the tree. With 500 playouts a move, it takes 8.5 of the 13 tricks from random players, and 7.0 from ones that win each trick as cheaply as they can. As in any search of this kind, it doesn't bluff or read anything into others' choices, unless your deals do.
+In whist, a playout from the first trick takes 7 to 15 µs, depending on the machine, and adds about 200 bytes to the tree. Over 2,000 hands with 500 playouts a move, it took 8.5 of the 13 tricks from random players, and 6.9 from ones that win each trick as cheaply as they can. As in any search of this kind, it doesn't bluff or read anything into others' choices, unless your deals do.
 
 ## What opponents are imagined to know
 There's one tree for all deals, and it branches only on moves. That has two limits, which more playouts don't mend:
@@ -92,7 +92,7 @@ Once a playout has made `look_ahead` moves beyond the tree, which may be 0, its 
 c++ -std=c++17 -O2 -Icpp examples/rummy.cpp dist/libnopeek.a -pthread -o dist/rummy
 dist/rummy 1000
 ```
-With 2,000 playouts and a look-ahead of 12, a search took 37 ms, and it won 539 of the 1,000 hands and lost 461. That's a small edge, since chance could move the count by about 30. Of its playouts, 15% finished, 85% were estimated and none was abandoned.
+With 2,000 playouts and a look-ahead of 12, a search took about 40 ms, and it won 531 of the 1,000 hands and lost 469. That's a small edge at most, since chance could move the count by about 30. Of its playouts, 14% finished, 86% were estimated and none was abandoned.
 
 ## Give every move a minimum of visits
 The search hardly looks at moves that it dislikes, so their means are rough. To show a learner what each move is worth, set a minimum, which is otherwise 0:
@@ -111,7 +111,7 @@ One of the player's moves is *short* while it has fewer visits than that. Estima
 - A negative minimum is refused with `bad_settings`.
 
 ## When playouts are abandoned
-The search steers around moves that keep being abandoned, and gives them another chance now and then. If some of the player's moves never finish, and each has one visit or none this turn, they take about half of the playouts between them. That leaves at least a third for the sound moves, as long as every deal lists one, and the search has at least ten playouts for each move that doesn't finish.
+The search steers around moves that keep being abandoned, and gives them another chance now and then. If some of the player's moves never finish, and each has one visit or none this turn, they take up to about half of the playouts between them. That leaves at least a third for the sound moves, as long as every deal lists one, and the search has at least ten playouts for each move that doesn't finish.
 
 **A reply that has never been counted can't be judged.** The search steers around it, so a move that loses only to that reply looks like a win. The same goes for a winning follow-up of the player's own, whose move looks worse than it is, and may hardly be tried again.
 
@@ -134,7 +134,7 @@ Your game *doesn't peek* if its answers depend only on what the player knows, th
 - **An estimate never replaces a real result.** One is only asked for if the look-ahead is set, and the deal has just said that it isn't over. A playout ends with the scores that its deal gave. That those go into the means is only tested.
 - **A move isn't judged by deals where it couldn't be played.** Two parts of this are proved. At each turn in the tree, a playout notes just the moves that its deal listed, less any that the view lacks at the first turn. Counting that turn changes no move that wasn't noted, though where a turn has many moves, this rests on a check at each lookup. That each turn is counted at the right place in the tree is only tested.
 - **A search ends,** even in a game that could go on forever, as long as each call to your game returns. It leaves the settings as they were.
-- **A turn's moves start from nothing.** After `advance`, the counts that they're tried and ranked by are all 0. It's only tested that just this turn's playouts are then added, and when the kept statistics are shown instead.
+- **A turn's moves start from nothing.** After `advance`, their counts for the new turn are all 0. It's only tested that just this turn's playouts are then added, that moves are tried and ranked by those counts, and when the kept statistics are shown instead.
 - **`advance` keeps the settings and the random numbers.** If it returns false, it keeps nothing that was learned. It refuses only an unknown side, and then changes nothing.
 
 The compiler also checks that a search reaches nothing but your game, and that making or advancing a tree reaches nothing at all. So the library has no clock or randomness of its own beyond the seed.
