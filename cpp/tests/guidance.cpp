@@ -4,6 +4,7 @@
 #include <functional>
 
 #include "expect.hpp"
+#include "games.hpp"
 
 using nopeek::Move;
 using nopeek::Problem;
@@ -12,24 +13,6 @@ using nopeek::Tree;
 namespace {
 
 enum : Move { a = 10, b, c };
-
-// A game that's its own view, and whose deals are copies of it.
-template <class Game>
-struct Solo : nopeek::View, nopeek::Deal {
-  std::vector<Move> played;
-
-  int side() const override { return 0; }
-  bool play(Move move) override { played.push_back(move); return true; }
-
-  // A deal may take its hidden cards from the dice.
-  void shuffle(nopeek::Dice &) {}
-
-  std::unique_ptr<nopeek::Deal> deal(nopeek::Dice &dice) const override {
-    auto imagined = std::make_unique<Game>(static_cast<const Game &>(*this));
-    imagined->shuffle(dice);
-    return imagined;
-  }
-};
 
 // A forced move, and then a choice of a, b or c. The score tells the choice and a hidden card.
 struct Shares : Solo<Shares> {
@@ -134,7 +117,6 @@ struct Chain : Solo<Chain> {
   // These stand in for the third deal's answers.
   std::function<double()> third_weight, third_estimate;
 
-  int made() const { return int(played.size()); }
   void shuffle(nopeek::Dice &) { log->dealt++; }
   bool is_over() const override { return made() == length; }
   void list_moves(std::vector<Move> &moves) const override { moves = {1}; }

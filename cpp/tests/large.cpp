@@ -3,6 +3,7 @@
 #include <ctime>
 
 #include "expect.hpp"
+#include "games.hpp"
 #include "whist.hpp"
 
 using nopeek::Move;
@@ -11,51 +12,29 @@ using nopeek::Tree;
 namespace {
 
 // One side picks a number below `width`, `length` times, and scores 1 if its first was the highest.
-struct Picks : nopeek::View, nopeek::Deal {
-  int width, length, picked = 0;
-  Move first = 0;
+struct Picks : Solo<Picks> {
+  int width, length;
 
   Picks(int width, int length) : width(width), length(length) {}
 
-  bool is_over() const override { return picked == length; }
-  int side() const override { return 0; }
-  double score(int) const override { return first == width - 1; }
+  bool is_over() const override { return made() == length; }
+  double score(int) const override { return played[0] == width - 1; }
 
   void list_moves(std::vector<Move> &moves) const override {
     for (Move move = 0; move < width; move++) moves.push_back(move);
   }
-
-  bool play(Move move) override {
-    if (picked++ == 0) first = move;
-    return true;
-  }
-
-  std::unique_ptr<nopeek::Deal> deal(nopeek::Dice &) const override {
-    return std::make_unique<Picks>(*this);
-  }
 };
 
 // The player passes, and then draws some cards, which is one move with no alternative.
-struct Draw : nopeek::View, nopeek::Deal {
+struct Draw : Solo<Draw> {
   using Code = Move (*)(Move earlier_deals);
   Code code;
-  mutable Move dealt = 0;
-  Move drawn = 0;
-  int played = 0;
 
   explicit Draw(Code code) : code(code) {}
 
-  bool is_over() const override { return played == 2; }
-  int side() const override { return 0; }
+  bool is_over() const override { return made() == 2; }
   double score(int) const override { return 0; }
-  void list_moves(std::vector<Move> &moves) const override { moves = {played == 0 ? 0 : drawn}; }
-  bool play(Move) override { played++; return true; }
-
-  std::unique_ptr<nopeek::Deal> deal(nopeek::Dice &) const override {
-    auto imagined = std::make_unique<Draw>(code);
-    imagined->drawn = code(dealt++);
-    return imagined;
-  }
+  void list_moves(std::vector<Move> &moves) const override { moves = {made() == 0 ? 0 : code(earlier_deals)}; }
 };
 
 // This is processor time, so other work on the machine matters little.

@@ -5,6 +5,7 @@
 #include <thread>
 
 #include "expect.hpp"
+#include "games.hpp"
 #include "nopeek.h"
 
 using nopeek::Move;
@@ -76,45 +77,33 @@ struct Gamble : nopeek::View {
   }
 };
 
-// Side 0 makes the same forced move `length` times. This notes the first number of each deal's dice.
-struct March : nopeek::View, nopeek::Deal {
+// Side 0 makes the same forced move `length` times.
+struct March : Solo<March> {
   int length;
-  mutable std::vector<std::uint64_t> rolls;
+  std::function<void(nopeek::Dice &)> on_deal = [](nopeek::Dice &) {};
 
   explicit March(int length) : length(length) {}
 
-  bool is_over() const override { return length == 0; }
-  int side() const override { return 0; }
+  void shuffle(nopeek::Dice &dice) { on_deal(dice); }
+  bool is_over() const override { return made() == length; }
   void list_moves(std::vector<Move> &moves) const override { moves = {1}; }
-  bool play(Move) override { length--; return true; }
   double score(int) const override { return 0; }
-
-  std::unique_ptr<nopeek::Deal> deal(nopeek::Dice &dice) const override {
-    rolls.push_back(dice.next());
-    return std::make_unique<March>(length);
-  }
 };
 
 // Three sides each pick the lowest or the highest code that there is. One that picks the code that it
 // wants gets its own prize, which a float couldn't hold.
-struct Extremes : nopeek::View, nopeek::Deal {
+struct Extremes : Solo<Extremes> {
   static constexpr Move wanted[] = {INT64_MAX, INT64_MIN, INT64_MAX};
   static constexpr double prizes[] = {0.1, 0.2, 1e300};
-  std::vector<Move> played;
 
-  bool is_over() const override { return played.size() == 3; }
-  int side() const override { return int(played.size()); }
+  bool is_over() const override { return made() == 3; }
+  int side() const override { return made(); }
   void list_moves(std::vector<Move> &moves) const override { moves = {INT64_MIN, INT64_MAX}; }
   double score(int side) const override { return played[side] == wanted[side] ? prizes[side] : 0; }
 
   bool play(Move move) override {
     EXPECT(move == INT64_MIN || move == INT64_MAX);
-    played.push_back(move);
-    return true;
-  }
-
-  std::unique_ptr<nopeek::Deal> deal(nopeek::Dice &) const override {
-    return std::make_unique<Extremes>(*this);
+    return Solo::play(move);
   }
 };
 
@@ -148,10 +137,13 @@ void codes_sides_and_scores_pass_through_unchanged() {
   }
 }
 
+// Returns the first number of the dice in each of three deals.
 std::vector<std::uint64_t> rolls_for(std::uint64_t seed) {
+  std::vector<std::uint64_t> rolls;
   March view(1);
+  view.on_deal = [&](nopeek::Dice &dice) { rolls.push_back(dice.next()); };
   Tree(1, seed).search(view, 3);
-  return view.rolls;
+  return rolls;
 }
 
 void every_bit_of_the_seed_changes_the_deals() {
