@@ -34,3 +34,17 @@ bool fails_with(nopeek::Problem problem, Call call) {
 
   return false;
 }
+
+template <class Exception, class Call>
+bool throws(Call call) {
+  try {
+    call();
+  } catch (const Exception &) {
+    return true;
+  }
+
+  return false;
+}
+
+// An exception of the game's own, which the library knows nothing about.
+struct Oops {};

@@ -82,8 +82,6 @@ void a_poor_rule_of_thumb_is_overruled() {
   for (int seed = 0; seed < 10; seed++) EXPECT(Tree(1, seed).search(Game(), 2000).move == 1);
 }
 
-struct Oops {};
-
 void a_mistake_in_weighing_ends_the_search() {
   for (double bad : {-1.0, HUGE_VAL, std::nan("")}) {
     EXPECT(fails_with(Problem::bad_weights, [&] { Tree(1, 7).search(Shares({1, bad, 1}), 1); }));
@@ -96,11 +94,7 @@ void a_mistake_in_weighing_ends_the_search() {
     bool has_playout_weights() const override { throw Oops{}; }
   };
 
-  try {
-    Tree(1, 7).search(Unsure(), 1);
-    EXPECT(false);
-  } catch (Oops) {
-  }
+  EXPECT(throws<Oops>([] { Tree(1, 7).search(Unsure(), 1); }));
 }
 
 // What a search did with the deals of a Chain. Each deal holds this, so its count shows how many live.
@@ -234,12 +228,7 @@ void a_bad_answer_changes_no_counts() {
     Chain chain;
     chain.*answer = []() -> double { throw Oops{}; };
     Tree tree = looking_ahead(2);
-    try {
-      tree.search(chain, 9);
-      EXPECT(false);
-    } catch (Oops) {
-    }
-
+    EXPECT(throws<Oops>([&] { tree.search(chain, 9); }));
     expect_recovery(tree, chain);
   }
 

@@ -2,6 +2,7 @@
 #include "rummy.hpp"
 
 #include "expect.hpp"
+#include "games.hpp"
 
 using namespace rummy;
 using nopeek::Move;
@@ -47,12 +48,6 @@ void a_hand_needs_nothing_just_when_it_has_both_melds() {
   EXPECT(winners > 100);
 }
 
-std::vector<Move> legal_moves(const Game &game) {
-  std::vector<Move> moves;
-  game.list_moves(moves);
-  return moves;
-}
-
 // This keeps the real game, and lets its hidden cards decide the order and repeats of a deal's moves.
 struct CarelessView : View {
   Cards hidden;
@@ -64,9 +59,7 @@ struct CarelessView : View {
 
     void list_moves(std::vector<Move> &moves) const override {
       Game::list_moves(moves);
-      nopeek::Dice jumble(hidden);
-      moves.push_back(moves[jumble.below(moves.size())]);
-      jumble.shuffle(moves);
+      jumble(moves, hidden);
     }
   };
 

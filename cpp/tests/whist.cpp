@@ -2,18 +2,13 @@
 #include "whist.hpp"
 
 #include "expect.hpp"
+#include "games.hpp"
 
 using namespace whist;
 using nopeek::Move;
 using nopeek::Tree;
 
 namespace {
-
-std::vector<Move> legal_moves(const Game &game) {
-  std::vector<Move> moves;
-  game.list_moves(moves);
-  return moves;
-}
 
 bool is_legal(const Game &game, Move move) {
   const auto moves = legal_moves(game);
@@ -39,12 +34,8 @@ Move beginners_move(const Game &game, nopeek::Dice &) {
   return moves.front();
 }
 
-// Puts moves in an order, and with repeats, that depend on the real hidden cards.
-void jumble(std::vector<Move> &moves, const Game &real) {
-  nopeek::Dice dice(real.hands[1] * 3 + real.hands[2]);
-  for (auto repeats = dice.below(3); repeats > 0; repeats--) moves.push_back(moves[dice.below(moves.size())]);
-  dice.shuffle(moves);
-}
+// Sums up the cards that seat 0 can't see.
+std::uint64_t hidden_cards(const Game &real) { return real.hands[1] * 3 + real.hands[2]; }
 
 // The example's View holds no hidden cards, so it's the same whatever they are. This one keeps the
 // real game, and lets it show in each way that the library says doesn't matter.
@@ -58,7 +49,7 @@ struct CarelessView : View {
 
     void list_moves(std::vector<Move> &moves) const override {
       Game::list_moves(moves);
-      jumble(moves, real);
+      jumble(moves, hidden_cards(real));
     }
   };
 
@@ -66,7 +57,7 @@ struct CarelessView : View {
 
   void list_moves(std::vector<Move> &moves) const override {
     View::list_moves(moves);
-    jumble(moves, real);
+    jumble(moves, hidden_cards(real));
   }
 
   std::unique_ptr<nopeek::Deal> deal(nopeek::Dice &dice) const override {

@@ -20,25 +20,23 @@ struct Gamble : nopeek::View {
   std::function<void()> on_call = [] {};
   bool finds_deals = true, allows_replies = true;
   double prize = 10;
-  mutable int dealt = 0, released = 0;
+  mutable int dealt = 0, released = 0, rolls = 0;
 
   struct Imagined : nopeek::Deal {
     const Gamble &view;
     bool holds_four;
-    nopeek::Dice &dice;
-    mutable nopeek::Dice copy;
+    mutable HeldDice dice;
     std::vector<Move> played;
 
     Imagined(const Gamble &view, nopeek::Dice &dice)
-        : view(view), holds_four(dice.below(5) == 0), dice(dice), copy(dice) {
+        : view(view), holds_four(dice.below(5) == 0), dice(dice, view.rolls) {
       view.dealt++;
     }
 
-    ~Imagined() override { roll(); view.released++; }
+    ~Imagined() override { view.released++; }
 
     // So every test of this game also checks that the dice work for as long as the deal does.
-    void roll() const { EXPECT(dice.next() == copy.next()); }
-    void on_call() const { roll(); view.on_call(); }
+    void on_call() const { dice.roll(); view.on_call(); }
 
     bool is_over() const override { on_call(); return played.size() == 2; }
     int side() const override { on_call(); return int(played.size()); }
@@ -204,8 +202,6 @@ void abandoned_playouts_change_no_counts() {
 }
 
 void an_exception_from_any_call_comes_back() {
-  struct Oops {};
-
   // A playout makes 12 calls, so this covers each call of four of them.
   for (int failing = 0; failing < 48; failing++) {
     Gamble view;
@@ -213,12 +209,7 @@ void an_exception_from_any_call_comes_back() {
     tree.search(view, 2);
     int calls = 0;
     view.on_call = [&] { if (calls++ == failing) throw Oops{}; };
-    try {
-      tree.search(view, 10);
-      EXPECT(false);
-    } catch (Oops) {
-    }
-
+    EXPECT(throws<Oops>([&] { tree.search(view, 10); }));
     EXPECT(calls == failing + 1 && view.dealt == view.released);
     EXPECT(same_counts(tree.search(view, 0), unbroken.search(view, 2 + failing / 12)));
     EXPECT(tree.search(view, 10).finished == 10);
@@ -329,25 +320,21 @@ void trees_on_several_threads_do_not_disturb_each_other() {
   for (auto &thread : threads) thread.join();
 }
 
-// Three forced moves. A deal holds on to its dice and to a copy of them, and rolls both before and
-// after `on_play`, and as it's released.
+// Three forced moves. A deal rolls its dice before and after `on_play`, and as it's released.
 struct LateRolls : March {
   std::function<bool()> on_play = [] { return true; };
-  mutable int agreed = 0;
+  mutable int rolls = 0;
 
   struct Imagined : March {
     const LateRolls &view;
-    nopeek::Dice &held, copy;
+    HeldDice dice;
 
-    Imagined(const LateRolls &view, nopeek::Dice &dice) : March(3), view(view), held(dice), copy(dice) {}
-    ~Imagined() override { roll(); }
-
-    void roll() { view.agreed += held.next() == copy.next(); }
+    Imagined(const LateRolls &view, nopeek::Dice &dice) : March(3), view(view), dice(dice, view.rolls) {}
 
     bool play(Move move) override {
-      roll();
+      dice.roll();
       const bool goes_on = view.on_play();
-      roll();
+      dice.roll();
       return goes_on && March::play(move);
     }
   };
@@ -361,18 +348,18 @@ struct LateRolls : March {
 
 void a_deal_may_roll_its_dice_until_it_is_released() {
   LateRolls finishing, abandoning, throwing, outer, inner;
-  EXPECT(Tree(1, 7).search(finishing, 10).finished == 10 && finishing.agreed == 10 * 7);
+  EXPECT(Tree(1, 7).search(finishing, 10).finished == 10 && finishing.rolls == 10 * 7);
 
   abandoning.on_play = [] { return false; };
   EXPECT(fails_with(Problem::nothing_finished, [&] { Tree(1, 7).search(abandoning, 10); }));
-  EXPECT(abandoning.agreed == 10 * 3);
+  EXPECT(abandoning.rolls == 10 * 3);
 
   throwing.on_play = []() -> bool { throw nopeek::Error(Problem::no_moves, "the game's own"); };
-  EXPECT(fails_with(Problem::no_moves, [&] { Tree(1, 7).search(throwing, 10); }) && throwing.agreed == 2);
+  EXPECT(fails_with(Problem::no_moves, [&] { Tree(1, 7).search(throwing, 10); }) && throwing.rolls == 2);
 
   outer.on_play = [&] { return Tree(1, 8).search(inner, 2).finished == 2; };
   EXPECT(Tree(1, 7).search(outer, 10).finished == 10);
-  EXPECT(outer.agreed == 10 * 7 && inner.agreed == 30 * 2 * 7);
+  EXPECT(outer.rolls == 10 * 7 && inner.rolls == 30 * 2 * 7);
 }
 
 void dice_repeat_and_reach_every_order() {
