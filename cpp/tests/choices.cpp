@@ -2,6 +2,7 @@
 #include <functional>
 
 #include "expect.hpp"
+#include "with.hpp"
 
 using nopeek::Dice;
 using nopeek::Move;
@@ -133,11 +134,9 @@ void a_favorite_that_stops_finishing_starves_no_other() {
 }
 
 void forty_dead_ends_starve_no_other_move() {
-  nopeek::Settings settings;
-  settings.min_visits = 50;
   const Lines sound{{{2}, 0.6}, {{3}, 0.4}};
   for (int seed = 0; seed < 100; seed++) {
-    Tree tree(1, seed, settings);
+    Tree tree(1, seed, With().min_visits(50));
     tree.search(Game({0, 0}, with_move_1(40, 0.5, sound)), 3);
     const auto decision = tree.search(Game({0, 0}, with_move_1(40, given_up, sound)), 2000);
     EXPECT(decision.finished >= 667 && decision.move == 2);

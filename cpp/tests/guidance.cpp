@@ -5,6 +5,7 @@
 
 #include "expect.hpp"
 #include "games.hpp"
+#include "with.hpp"
 
 using nopeek::Move;
 using nopeek::Problem;
@@ -127,7 +128,7 @@ struct Chain : Solo<Chain> {
   }
 };
 
-Tree looking_ahead(std::int64_t moves, std::int64_t max_moves = 10000) { return Tree(1, 7, {0.7, max_moves, moves}); }
+Tree looking_ahead(std::int64_t moves) { return Tree(1, 7, With().look_ahead(moves)); }
 
 bool reports(const nopeek::Decision &decision, int finished, int estimated, int abandoned) {
   return decision.finished == finished && decision.estimated == estimated && decision.abandoned == abandoned;
@@ -156,7 +157,7 @@ void a_deal_may_decline() {
   looking_ahead(2).search(chain, 3);
   EXPECT(chain.log->estimates == std::vector{4, 4, 8});
 
-  Tree tree = looking_ahead(2, 6);
+  Tree tree(1, 7, With().look_ahead(2).max_moves(6));
   const auto decision = tree.search(limited, 3);
   EXPECT(limited.log->asked == std::vector{3, 4, 4, 5, 6});
   EXPECT(reports(decision, 0, 2, 1) && shows(decision, 2, 2, 4) && tree.size() == 3);
@@ -172,19 +173,20 @@ void a_real_result_comes_first() {
   EXPECT(tree.advance(0, 1) && shows(tree.search(chain, 0), 2, 0, 100));
 
   // That holds at the move limit too.
-  EXPECT(reports(looking_ahead(9, 4).search(chain, 6), 6, 0, 0) && chain.log->asked.size() == 1);
+  Tree limited(1, 7, With().look_ahead(9).max_moves(4));
+  EXPECT(reports(limited.search(chain, 6), 6, 0, 0) && chain.log->asked.size() == 1);
 }
 
 void a_playout_is_estimated_at_the_move_limit() {
   for (std::int64_t look_ahead : {std::int64_t(5), INT64_MAX}) {
     Chain chain;
-    Tree tree = looking_ahead(look_ahead, 2);
+    Tree tree(1, 7, With().look_ahead(look_ahead).max_moves(2));
     EXPECT(reports(tree.search(chain, 4), 0, 4, 0) && tree.size() == 3);
     EXPECT(chain.log->asked == std::vector{2, 2, 2, 2});
   }
 
   Chain chain;
-  EXPECT(fails_with(Problem::nothing_finished, [&] { Tree(1, 7, {0.7, 2}).search(chain, 4); }));
+  EXPECT(fails_with(Problem::nothing_finished, [&] { Tree(1, 7, With().max_moves(2)).search(chain, 4); }));
   EXPECT(chain.log->asked.empty());
 }
 
@@ -235,7 +237,7 @@ void a_bad_answer_changes_no_counts() {
   EXPECT(fails_with(Problem::bad_settings, [] { looking_ahead(-1); }));
 
   // With two sides, the chain's estimate leaves one out.
-  EXPECT(fails_with(Problem::bad_scores, [] { Tree(2, 7, {0.7, 9, 0}).search(Chain(), 1); }));
+  EXPECT(fails_with(Problem::bad_scores, [] { Tree(2, 7, With().look_ahead(0).max_moves(9)).search(Chain(), 1); }));
 }
 
 // Moves 1, 2 and 3 end the game, with scores of 10, 5 and 0.
@@ -253,22 +255,16 @@ std::array<std::int64_t, 3> visits_after(std::uint32_t playouts, const nopeek::S
   return visits;
 }
 
-nopeek::Settings at_least(std::int64_t visits) {
-  nopeek::Settings settings;
-  settings.min_visits = visits;
-  return settings;
-}
-
 void the_minimum_is_0_unless_it_is_set() {
   using Visits = std::array<std::int64_t, 3>;
   EXPECT(nopeek::Settings().min_visits == 0 && visits_after(1000, {}) == Visits{985, 11, 4});
-  EXPECT(visits_after(1000, at_least(50)) == Visits{900, 50, 50});
+  EXPECT(visits_after(1000, With().min_visits(50)) == Visits{900, 50, 50});
   for (std::int64_t visits : {std::int64_t(4), std::int64_t(1) << 32, INT64_MAX}) {
-    EXPECT(visits_after(5, at_least(visits)) == Visits{2, 2, 1});
+    EXPECT(visits_after(5, With().min_visits(visits)) == Visits{2, 2, 1});
   }
 
   for (std::int64_t visits : {std::int64_t(-1), INT64_MIN}) {
-    EXPECT(fails_with(Problem::bad_settings, [&] { Tree(1, 7, at_least(visits)); }));
+    EXPECT(fails_with(Problem::bad_settings, [&] { Tree(1, 7, With().min_visits(visits)); }));
   }
 }
 

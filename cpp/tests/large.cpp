@@ -5,6 +5,7 @@
 #include "expect.hpp"
 #include "games.hpp"
 #include "whist.hpp"
+#include "with.hpp"
 
 using nopeek::Move;
 using nopeek::Tree;
@@ -76,9 +77,7 @@ void many_moves() {
 }
 
 void many_short_moves() {
-  nopeek::Settings settings;
-  settings.min_visits = 2;
-  const auto decision = Tree(1, 1, settings).search(Picks(2000, 2), 4000);
+  const auto decision = Tree(1, 1, With().min_visits(2)).search(Picks(2000, 2), 4000);
   EXPECT(decision.move == 1999 && decision.alternatives.size() == 2000);
   for (const auto &option : decision.alternatives) EXPECT(option.visits == 2);
 }

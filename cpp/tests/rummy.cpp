@@ -3,6 +3,7 @@
 
 #include "expect.hpp"
 #include "games.hpp"
+#include "with.hpp"
 
 using namespace rummy;
 using nopeek::Move;
@@ -76,7 +77,8 @@ void other_hidden_cards_give_the_same_move() {
   for (int seed = 0; seed < 4; seed++) {
     nopeek::Dice dice(seed);
     Game game = new_game(dice, seed % 2);
-    Tree tree(2, 9, {0.7, 100, 4}), other_tree(2, 9, {0.7, 100, 4});
+    const nopeek::Settings settings = With().look_ahead(4).max_moves(100);
+    Tree tree(2, 9, settings), other_tree(2, 9, settings);
     for (int made = 0; made < 300 && !game.is_over(); made++) {
       if (game.side() == game.viewer) {
         const Game other = static_cast<Game &>(*View(game).deal(dice));
@@ -107,7 +109,7 @@ void a_small_search_holds_its_own_against_the_rule_of_thumb() {
   for (int hand = 0; hand < hands; hand++) {
     nopeek::Dice dice(hand / 2);
     Game game = new_game(dice, hand % 2);
-    Tree tree(2, 1, {0.7, 10000, 12});
+    Tree tree(2, 1, With().look_ahead(12));
     for (int made = 0; made < 1000 && !game.is_over(); made++) {
       Move move = rule_of_thumb(game);
       if (game.side() == game.viewer && game.table.step != Step::looking) {
@@ -140,7 +142,8 @@ void a_minimum_gives_every_discard_its_visits() {
     return fewest;
   };
 
-  Tree plain(2, 1, {0.7, 10000, 12}), whole(2, 1, {0.7, 10000, 12, 200}), parts(2, 1, {0.7, 10000, 12, 200});
+  const nopeek::Settings minimum = With().look_ahead(12).min_visits(200);
+  Tree plain(2, 1, With().look_ahead(12)), whole(2, 1, minimum), parts(2, 1, minimum);
   const auto decision = whole.search(View(game), 2000);
   EXPECT(fewest_visits(plain.search(View(game), 2000)) < 200 && fewest_visits(decision) == 200);
   EXPECT(decision.finished + decision.estimated == 2000);

@@ -3,6 +3,7 @@
 
 #include "expect.hpp"
 #include "games.hpp"
+#include "with.hpp"
 
 using namespace whist;
 using nopeek::Move;
@@ -142,7 +143,7 @@ std::uint64_t digest_of_play(bool reuses_tree, std::int64_t max_moves) {
   for (int seed = 0; seed < 10; seed++) {
     nopeek::Dice dice(seed);
     Game game = new_game(dice);
-    Tree tree(2, seed, {0.7, max_moves});
+    Tree tree(2, seed, With().max_moves(max_moves));
     while (!game.is_over()) {
       Move move = any_move(game, dice);
       if (game.table.to_play == 0) {
@@ -160,7 +161,7 @@ std::uint64_t digest_of_play(bool reuses_tree, std::int64_t max_moves) {
       }
 
       if (reuses_tree) tree.advance(game.side(), move);
-      else tree = Tree(2, seed, {0.7, max_moves});
+      else tree = Tree(2, seed, With().max_moves(max_moves));
       game.play(move);
     }
   }

@@ -6,6 +6,7 @@
 
 #include "expect.hpp"
 #include "games.hpp"
+#include "with.hpp"
 #include "nopeek.h"
 
 using nopeek::Move;
@@ -168,15 +169,26 @@ void a_seed_gives_the_same_deals_in_every_run() {
 void a_playout_may_have_10000_moves_unless_that_is_set() {
   EXPECT(Tree(1, 7).search(March(10000), 1).finished == 1);
   EXPECT(fails_with(Problem::nothing_finished, [] { Tree(1, 7).search(March(10001), 1); }));
-  EXPECT(Tree(1, 7, {0.7, 10001}).search(March(10001), 1).finished == 1);
-  EXPECT(fails_with(Problem::nothing_finished, [] { Tree(1, 7, {0.7, 10001}).search(March(10002), 1); }));
+
+  const nopeek::Settings longer = With().max_moves(10001);
+  EXPECT(Tree(1, 7, longer).search(March(10001), 1).finished == 1);
+  EXPECT(fails_with(Problem::nothing_finished, [&] { Tree(1, 7, longer).search(March(10002), 1); }));
 }
 
 void exploration_is_0_7_unless_it_is_set() {
   const auto usual = Tree(2, 7).search(Gamble(), 2000);
-  EXPECT(same_counts(usual, Tree(2, 7, {0.7, 100}).search(Gamble(), 2000)));
-  const auto bold = Tree(2, 7, {3.0, 100}).search(Gamble(), 2000);
+  EXPECT(same_counts(usual, Tree(2, 7, With().exploration(0.7).max_moves(100)).search(Gamble(), 2000)));
+  const auto bold = Tree(2, 7, With().exploration(3.0).max_moves(100)).search(Gamble(), 2000);
   EXPECT(bold.alternatives[1].visits > 2 * usual.alternatives[1].visits);
+}
+
+// Callers write settings in braces, so each has to keep its place, and a new one has to go last.
+void braced_settings_build() {
+  const nopeek::Settings two{3.0, 100}, three{3.0, 100, 12}, four{3.0, 100, 12, 200};
+  for (const auto &settings : {two, three, four}) EXPECT(settings.exploration == 3.0 && settings.max_moves == 100);
+  EXPECT(!two.look_ahead && three.look_ahead == 12 && four.look_ahead == 12);
+  EXPECT(two.min_visits == 0 && three.min_visits == 0 && four.min_visits == 200);
+  EXPECT(Tree(1, 7, {3.0, 100, 12, 200}).search(March(100), 1).finished == 1);
 }
 
 void a_tree_follows_real_moves() {
@@ -251,8 +263,8 @@ void deals_are_released_wherever_memory_runs_out() {
 void mistakes_are_reported() {
   Gamble view;
   EXPECT(fails_with(Problem::bad_settings, [] { Tree(0, 7); }));
-  EXPECT(fails_with(Problem::bad_settings, [] { Tree(2, 7, {NAN, 100}); }));
-  EXPECT(fails_with(Problem::nothing_finished, [&] { Tree(2, 7, {0.7, 1}).search(view, 9); }));
+  EXPECT(fails_with(Problem::bad_settings, [] { Tree(2, 7, With().exploration(NAN)); }));
+  EXPECT(fails_with(Problem::nothing_finished, [&] { Tree(2, 7, With().max_moves(1)).search(view, 9); }));
   EXPECT(fails_with(Problem::unknown_side, [&] { Tree(1, 7).search(view, 9); }));
 
   struct Stuck : Gamble { void list_moves(std::vector<Move> &) const override {} };
@@ -386,6 +398,7 @@ int main() {
   a_seed_gives_the_same_deals_in_every_run();
   a_playout_may_have_10000_moves_unless_that_is_set();
   exploration_is_0_7_unless_it_is_set();
+  braced_settings_build();
   a_tree_follows_real_moves();
   abandoned_playouts_change_no_counts();
   an_exception_from_any_call_comes_back();
