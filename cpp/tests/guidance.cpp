@@ -1,4 +1,4 @@
-// Tests weights, estimates and the minimum of visits through the wrapper. Each game has one side.
+// Tests weights and estimates, which guide playouts, through the wrapper. Each game has one side.
 #include <array>
 #include <cmath>
 #include <functional>
@@ -240,34 +240,6 @@ void a_bad_answer_changes_no_counts() {
   EXPECT(fails_with(Problem::bad_scores, [] { Tree(2, 7, With().look_ahead(0).max_moves(9)).search(Chain(), 1); }));
 }
 
-// Moves 1, 2 and 3 end the game, with scores of 10, 5 and 0.
-struct Choice : Solo<Choice> {
-  bool is_over() const override { return !played.empty(); }
-  void list_moves(std::vector<Move> &moves) const override { moves = {3, 1, 2, 2}; }
-  double score(int) const override { return double(15 - 5 * played[0]); }
-};
-
-std::array<std::int64_t, 3> visits_after(std::uint32_t playouts, const nopeek::Settings &settings) {
-  const auto decision = Tree(1, 7, settings).search(Choice(), playouts);
-  EXPECT(decision.move == 1 && reports(decision, playouts, 0, 0));
-  std::array<std::int64_t, 3> visits{};
-  for (const auto &option : decision.alternatives) visits.at(option.move - 1) = option.visits;
-  return visits;
-}
-
-void the_minimum_is_0_unless_it_is_set() {
-  using Visits = std::array<std::int64_t, 3>;
-  EXPECT(nopeek::Settings().min_visits == 0 && visits_after(1000, {}) == Visits{985, 11, 4});
-  EXPECT(visits_after(1000, With().min_visits(50)) == Visits{900, 50, 50});
-  for (std::int64_t visits : {std::int64_t(4), std::int64_t(1) << 32, INT64_MAX}) {
-    EXPECT(visits_after(5, With().min_visits(visits)) == Visits{2, 2, 1});
-  }
-
-  for (std::int64_t visits : {std::int64_t(-1), INT64_MIN}) {
-    EXPECT(fails_with(Problem::bad_settings, [&] { Tree(1, 7, With().min_visits(visits)); }));
-  }
-}
-
 }  // namespace
 
 int main() {
@@ -281,6 +253,5 @@ int main() {
   a_playout_is_estimated_at_the_move_limit();
   a_long_shot_does_not_beat_a_sure_thing();
   a_bad_answer_changes_no_counts();
-  the_minimum_is_0_unless_it_is_set();
   std::puts("guidance: passed");
 }

@@ -1,4 +1,5 @@
-// Tests what only a caller in C++ can show: exceptions, lifetimes, memory and threads.
+// Tests what only a caller in C++ can show: settings, exceptions, lifetimes, memory and threads.
+#include <array>
 #include <cmath>
 #include <functional>
 #include <set>
@@ -180,6 +181,34 @@ void exploration_is_0_7_unless_it_is_set() {
   EXPECT(same_counts(usual, Tree(2, 7, With().exploration(0.7).max_moves(100)).search(Gamble(), 2000)));
   const auto bold = Tree(2, 7, With().exploration(3.0).max_moves(100)).search(Gamble(), 2000);
   EXPECT(bold.alternatives[1].visits > 2 * usual.alternatives[1].visits);
+}
+
+// Moves 1, 2 and 3 end the game, with scores of 10, 5 and 0.
+struct Choice : Solo<Choice> {
+  bool is_over() const override { return !played.empty(); }
+  void list_moves(std::vector<Move> &moves) const override { moves = {3, 1, 2, 2}; }
+  double score(int) const override { return double(15 - 5 * played[0]); }
+};
+
+std::array<std::int64_t, 3> visits_after(std::uint32_t playouts, const nopeek::Settings &settings) {
+  const auto decision = Tree(1, 7, settings).search(Choice(), playouts);
+  EXPECT(decision.move == 1 && decision.finished == playouts && decision.estimated == 0 && decision.abandoned == 0);
+  std::array<std::int64_t, 3> visits{};
+  for (const auto &option : decision.alternatives) visits.at(option.move - 1) = option.visits;
+  return visits;
+}
+
+void the_minimum_is_0_unless_it_is_set() {
+  using Visits = std::array<std::int64_t, 3>;
+  EXPECT(nopeek::Settings().min_visits == 0 && visits_after(1000, {}) == Visits{985, 11, 4});
+  EXPECT(visits_after(1000, With().min_visits(50)) == Visits{900, 50, 50});
+  for (std::int64_t visits : {std::int64_t(4), std::int64_t(1) << 32, INT64_MAX}) {
+    EXPECT(visits_after(5, With().min_visits(visits)) == Visits{2, 2, 1});
+  }
+
+  for (std::int64_t visits : {std::int64_t(-1), INT64_MIN}) {
+    EXPECT(fails_with(Problem::bad_settings, [&] { Tree(1, 7, With().min_visits(visits)); }));
+  }
 }
 
 // Callers write settings in braces, so each has to keep its place, and a new one has to go last.
@@ -398,6 +427,7 @@ int main() {
   a_seed_gives_the_same_deals_in_every_run();
   a_playout_may_have_10000_moves_unless_that_is_set();
   exploration_is_0_7_unless_it_is_set();
+  the_minimum_is_0_unless_it_is_set();
   braced_settings_build();
   a_tree_follows_real_moves();
   abandoned_playouts_change_no_counts();
