@@ -2,6 +2,7 @@
 #include <functional>
 
 #include "expect.hpp"
+#include "games.hpp"
 #include "with.hpp"
 
 using nopeek::Dice;
@@ -70,6 +71,22 @@ int seeds_where(const std::function<bool(int seed)> &is_right) {
   return count;
 }
 
+using Moves = std::vector<Move>;
+
+Moves ranking(const nopeek::Decision &decision) {
+  Moves moves;
+  for (const auto &option : decision.alternatives) moves.push_back(option.move);
+  return moves;
+}
+
+nopeek::Statistics statistics_of(const nopeek::Decision &decision, Move move) {
+  for (const auto &option : decision.alternatives) {
+    if (option.move == move) return option;
+  }
+
+  throw std::out_of_range("the move isn't one of the alternatives");
+}
+
 // Searches, reports the forced move 0 and side 1's move 1, and searches again.
 nopeek::Decision second_turn(int seed, const Game &first, const Game &second) {
   Tree tree(2, seed);
@@ -130,6 +147,55 @@ void a_favorite_that_stops_finishing_starves_no_other() {
       EXPECT(decision.finished >= 300 && decision.move == 2);
       EXPECT(favorite.move == 1 && favorite.visits == 996 && favorite.mean_score == 1);
     }
+  }
+}
+
+void a_favorite_that_stops_finishing_within_a_turn_has_a_chance_for_each_visit() {
+  const Game before({0}, Lines{{{1}, 1}, {{2}, 0}}), after({0}, Lines{{{1}, given_up}, {{2}, 0}});
+  for (int seed = 0; seed < 100; seed++) {
+    Tree tree(1, seed);
+    const auto earlier = tree.search(before, 1000);
+    EXPECT(statistics_of(earlier, 1).visits == 996 && statistics_of(earlier, 2).visits == 4);
+    EXPECT(tree.search(after, 997).abandoned == 997);
+    const auto later = tree.search(after, 10);
+    EXPECT(later.finished == 5 && later.move == 1);
+    EXPECT(statistics_of(later, 1).visits == 996 && statistics_of(later, 2).visits == 9);
+  }
+}
+
+void a_poor_fresh_move_outranks_a_good_kept_one() {
+  const Lines choice{{{1}, 0}, {{2}, 5}, {{3}, 10}};
+  const Game before({0, 0}, after_a_forced_move(choice)), after({0}, choice);
+  for (int seed = 0; seed < 100; seed++) {
+    Tree tree(1, seed, With().exploration(0.01).min_visits(1));
+    tree.search(before, 101);
+    EXPECT(tree.advance(0, 0));
+    const auto kept = tree.search(after, 0);
+    EXPECT(ranking(kept) == Moves{3, 2, 1} && statistics_of(kept, 3).visits == 98);
+
+    EXPECT(ranking(tree.search(after, 1)) == Moves{1, 3, 2});
+    EXPECT(ranking(tree.search(after, 1)) == Moves{2, 1, 3});
+    const auto fresh = tree.search(after, 1);
+    EXPECT(ranking(fresh) == Moves{3, 2, 1});
+    for (const auto &option : fresh.alternatives) EXPECT(option.visits == 1 && option.available == 4 - option.move);
+  }
+}
+
+void a_kept_reply_that_stops_finishing_stops_the_move_before_it() {
+  auto choice = [](std::optional<double> best_reply) { return Lines{{{1}, 0.5}, {{2, 1}, best_reply}, {{2, 2}, 1}}; };
+  const Game before({0, 0, 1}, after_a_forced_move(choice(0.75)));
+  const Game unchanged({0, 1}, choice(0.75)), after({0, 1}, choice(given_up));
+  for (int seed = 0; seed < 100; seed++) {
+    Tree tree(2, seed);
+    tree.search(before, 1001);
+    EXPECT(tree.advance(0, 0));
+    const auto kept = tree.search(unchanged, 0), reused = tree.search(after, 4000);
+    EXPECT(kept.move == 2 && reused.move == 1);
+    EXPECT(statistics_of(reused, 2).visits == statistics_of(kept, 2).visits);
+    EXPECT(statistics_of(reused, 2).mean_score == statistics_of(kept, 2).mean_score);
+
+    const auto anew = Tree(2, seed).search(after, 4000);
+    EXPECT(anew.move == 2 && statistics_of(anew, 2).mean_score == 1);
   }
 }
 
@@ -220,17 +286,39 @@ void a_deal_can_keep_an_opponent_from_seeing_a_face_down_card() {
   EXPECT(seeds_where([&](int seed) { return Tree(2, seed).search(game, 2000).move != 5; }) == 100);
 }
 
+// Move 1 passes, and move 2 ends the game with 1, less a cost for each move that was made.
+struct PassOrWin : Solo<PassOrWin> {
+  double cost;
+
+  explicit PassOrWin(double cost) : cost(cost) {}
+
+  bool is_over() const override { return !played.empty() && played.back() == 2; }
+  void list_moves(std::vector<Move> &moves) const override { moves = {1, 2}; }
+  double score(int) const override { return 1 - cost * made(); }
+};
+
+void a_player_that_cannot_lose_passes_unless_moves_cost_something() {
+  for (int seed = 0; seed < 100; seed++) {
+    EXPECT(Tree(1, seed).search(PassOrWin(0), 2000).move == 1);
+    EXPECT(Tree(1, seed).search(PassOrWin(0.001), 2000).move == 2);
+  }
+}
+
 }  // namespace
 
 int main() {
   a_bid_that_shows_strength_is_believed();
   nothing_is_read_into_a_pass_unless_the_deals_do();
   a_favorite_that_stops_finishing_starves_no_other();
+  a_favorite_that_stops_finishing_within_a_turn_has_a_chance_for_each_visit();
+  a_poor_fresh_move_outranks_a_good_kept_one();
+  a_kept_reply_that_stops_finishing_stops_the_move_before_it();
   forty_dead_ends_starve_no_other_move();
   a_trap_is_seen_though_its_reply_is_usually_abandoned();
   a_trap_of_any_shape_is_seen();
   a_reply_that_is_never_counted_is_not_judged();
   a_deal_can_let_an_opponent_see_its_own_card();
   a_deal_can_keep_an_opponent_from_seeing_a_face_down_card();
+  a_player_that_cannot_lose_passes_unless_moves_cost_something();
   std::puts("choices: passed");
 }

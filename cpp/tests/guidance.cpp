@@ -67,6 +67,41 @@ void moves_are_drawn_independently_of_the_dice() {
   }
 }
 
+// Two forced moves, and then move 1 or 2. The second move is new in each deal, so the last is always
+// beyond the tree. Every other deal has weights, which rule out a last move of 2.
+struct HalfWeighted : Solo<HalfWeighted> {
+  struct Seen { int deals = 0, weights_asked = 0, ended_with_2 = 0; };
+  Seen &weighted, &unweighted;
+
+  HalfWeighted(Seen &weighted, Seen &unweighted) : weighted(weighted), unweighted(unweighted) {}
+
+  Seen &seen() const { return has_playout_weights() ? weighted : unweighted; }
+  void shuffle(nopeek::Dice &) { seen().deals++; }
+  bool is_over() const override { return made() == 3; }
+  bool has_playout_weights() const override { return earlier_deals % 2 == 0; }
+  double score(int) const override { seen().ended_with_2 += played[2] == 2; return 0; }
+
+  void list_moves(std::vector<Move> &moves) const override {
+    if (made() == 2) moves = {1, 2};
+    else moves = {made() == 0 ? 0 : 100 + earlier_deals};
+  }
+
+  double playout_weight(Move move) const override {
+    seen().weights_asked++;
+    return made() == 2 && move == 2 ? 0 : 1;
+  }
+};
+
+void only_some_deals_may_have_weights() {
+  for (int seed = 0; seed < 100; seed++) {
+    HalfWeighted::Seen weighted, unweighted;
+    EXPECT(Tree(1, seed).search(HalfWeighted(weighted, unweighted), 400).finished == 400);
+    EXPECT(weighted.deals == 200 && weighted.ended_with_2 == 0);
+    EXPECT(unweighted.deals == 200 && unweighted.weights_asked == 0);
+    EXPECT(unweighted.ended_with_2 >= 70 && unweighted.ended_with_2 <= 130);
+  }
+}
+
 void a_poor_rule_of_thumb_is_overruled() {
   struct Game : Solo<Game> {
     bool is_over() const override { return !played.empty() && played.back() != 1; }
@@ -245,6 +280,7 @@ void a_bad_answer_changes_no_counts() {
 int main() {
   moves_are_drawn_in_proportion_to_their_weights();
   moves_are_drawn_independently_of_the_dice();
+  only_some_deals_may_have_weights();
   a_poor_rule_of_thumb_is_overruled();
   a_mistake_in_weighing_ends_the_search();
   the_look_ahead_counts_from_the_edge_of_the_tree();

@@ -416,6 +416,19 @@ void dice_repeat_and_reach_every_order() {
   EXPECT(orders.size() == 6);
 }
 
+void dice_with_nothing_to_pick_are_not_rolled() {
+  for (int seed = 0; seed < 100; seed++) {
+    nopeek::Dice dice(seed);
+    std::vector<int> none, one{5};
+    EXPECT(throws<std::invalid_argument>([&] { dice.below(0); }));
+    dice.shuffle(none);
+    dice.shuffle(one);
+    EXPECT(none.empty() && one == std::vector{5});
+    EXPECT(dice.next() == nopeek::Dice(seed).next());
+    EXPECT(dice.below(1) == 0);
+  }
+}
+
 }  // namespace
 
 int main() {
@@ -439,5 +452,6 @@ int main() {
   trees_on_several_threads_do_not_disturb_each_other();
   a_deal_may_roll_its_dice_until_it_is_released();
   dice_repeat_and_reach_every_order();
+  dice_with_nothing_to_pick_are_not_rolled();
   std::puts("wrapper: passed");
 }
