@@ -1,82 +1,5 @@
-// A game that's written out in full. Each deal is a list of its possible endings, such as
-// "a1 b2 = 1 0": side a plays 1, side b plays 2, and they score 1 and 0. An ending of "?" is
-// abandoned at its last move, and one of "!" fails there.
-data Ending { moves: List<(Side, Move)>, outcome: Text }
-data Table { endings: List<Ending>, depth: Size = 0 }
-
-shared type FakeGame {
-  deals: List<List<Ending>>,
-  live: Map<DealId, Table> = Map(),
-  dealt: Size = 0,
-  lists_backward: Bool = false,
-}
-
-fn parse_ending(text: Str) -> Ending {
-  (moves, outcome) = text.cut('=')
-  Ending {
-    moves: moves.words().map(word => (Int(word[0] - 'a'), word[1..].to_int() else panic("a move"))),
-    outcome: (outcome else panic("an outcome")).trim(),
-  }
-}
-
-// Endings are separated by commas. An empty deal is one that the game can't find.
-fn fake(deals: [Str]) -> FakeGame {
-  FakeGame {
-    deals: deals.map(deal => deal.split(',').filter(text => not text.is_blank()).map(parse_ending)),
-  }
-}
-
-// Each method panics if it's given a deal that isn't live, or a move that isn't legal.
-FakeGame is Game {
-  fn deal(edit self, _view: ViewId, seed: u64) -> Game.deal {
-    endings = @deals[Int(seed % u64(@deals.size))]
-    if endings.is_empty() { return :abandoned }
-    @dealt += 1
-    @live[u64(@dealt)] = Table { endings }
-    :dealt(u64(@dealt))
-  }
-
-  fn turn(self, deal: DealId) -> Game.turn {
-    state = @live[deal]
-    ending = state.endings[0]
-    if ending.moves.size == state.depth {
-      return :over(ending.outcome.words().map(word => word.to_float() else F64.infinity()))
-    }
-
-    moves = state.endings.map(other => other.moves[state.depth].1)
-    side = ending.moves[state.depth].0
-    :to_move(Choice { side, moves: if @lists_backward { moves.reversed() + moves } else { moves } })
-  }
-
-  fn weigh(self, _deal: DealId, _moves: [Move]) -> Game.weigh { :unweighted }
-  fn estimate(self, _deal: DealId) -> Game.estimate { :declined }
-
-  fn play(edit self, deal: DealId, move: Move) -> Game.play {
-    edit state = @live[deal]
-    depth = state.depth
-    state.endings.retain(ending => ending.moves[depth].1 == move)
-    state.depth += 1
-    ending = state.endings.first() else panic("an illegal move")
-    if ending.moves.size > state.depth { return :played }
-    match ending.outcome {
-      "?" => :abandoned
-      "!" => :failed
-      else => :played
-    }
-  }
-
-  fn release(edit self, deal: DealId) { _ = @live.swap_remove(deal) else panic("released twice") }
-}
-
-const usual = Settings { sides: 2, seed: 1, exploration: 0.7, max_moves: 100 }
-
-fn Searcher.think(edit self, moves: [Move], playouts: Size = 300) -> Decision {
-  @search(0, Choice { side: 0, moves }, playouts)
-}
-
-fn decide(moves: [Move], settings: Settings = usual) -> Decision {
-  var searcher = Searcher.new(settings)
-  searcher.think(moves)
+import ./fake_game {
+  by_code, decide, fake, mixed_game, moves_played, repeated, think, usual, visits,
 }
 
 test "the opponent is expected to find its best reply"
@@ -116,21 +39,13 @@ test "only the player's real moves are tried or recommended"
   expect decision.alternatives[2].visits == 0 and Game.play(_, 3) never called
 }
 
-const mixed: List<Text> = [
-  "a1 b1 = 1 0, a1 b2 a1 = 3 2, a1 b2 a2 = 0 1, a2 = ?",
-  "a1 b3 = 0 2, a2 b1 = 2 1",
-  "",
-]
-
-fn mixed_game() -> FakeGame { fake(mixed.map(deal => deal[..])) }
-
 test "the answer depends on the seed, and not on the order of moves or on pauses" (seed: u64) {
   settings = Settings { ..usual, seed }
   var whole = Searcher.new(settings), parts = Searcher.new(settings)
-  with Game = mixed_game() { _ = whole.think([1, 2], 60) }
+  with Game = mixed_game() { _ = think(edit whole, [1, 2], 60) }
   with Game = mixed_game() {
     Game.lists_backward = true
-    for _ in 0..2 { _ = parts.think([2, 1], 30) }
+    for _ in 0..2 { _ = think(edit parts, [2, 1], 30) }
   }
 
   expect whole.tree == parts.tree
@@ -143,17 +58,17 @@ test "another seed imagines other deals" with Game = mixed_game() {
 // A saved game has to replay after an upgrade. cpp/tests/wrapper.cpp expects these seeds too.
 test "a seed gives the same deals in every run" with Game = fake(["a1 = 0 0"]) {
   var searcher = Searcher.new(Settings { ..usual, seed: 42 })
-  _ = searcher.think([1], 3)
+  _ = think(edit searcher, [1], 3)
   expect Game.deal.calls.map(call => call.args.seed)
     == [0x8ee445d14631c453, 0x9f62288718cc63b6, 0x677934ebdad555c5]
 }
 
 test "abandoned playouts change no counts" {
   var searcher = Searcher.new(Settings { ..usual, max_moves: 3 })
-  before = with Game = mixed_game() { searcher.think([1, 2]) }
+  before = with Game = mixed_game() { think(edit searcher, [1, 2]) }
   earlier = searcher.tree
   with Game = fake([each("", "a1 b1 = ?, a2 b7 = ?", "a1 b2 a1 b1 = 1 0")]) {
-    expect searcher.think([1, 2], 20) == Decision { ..before, finished: 0, abandoned: 20 }
+    expect think(edit searcher, [1, 2], 20) == Decision { ..before, finished: 0, abandoned: 20 }
     expect searcher.tree == earlier and Game.live.is_empty()
   }
 }
@@ -178,7 +93,7 @@ test "a game's mistake is reported, and its deal is released" {
   with Game = fake([deal]) {
     var searcher = Searcher.new(usual)
     var reported: Problem? = none
-    _ = searcher.think([1]) catch e { reported = e }
+    _ = think(edit searcher, [1]) catch e { reported = e }
     expect reported == problem and searcher.size() == 1
     expect Game.dealt == 1 and Game.live.is_empty()
   }
@@ -207,7 +122,7 @@ test "an unknown side is refused, from the view or from a deal" with Game = fake
   stranger = Choice { side: each(Int.min_value(), -1, 2, Int.max_value()), moves: [1] }
   expect searcher.search(0, stranger, 1) fails :unknown_side
   Game.turn.answer_next(:to_move(stranger))
-  expect searcher.think([1]) fails :unknown_side
+  expect think(edit searcher, [1]) fails :unknown_side
   expect Game.dealt == 1 and Game.live.is_empty()
 }
 
@@ -224,21 +139,21 @@ test "bad settings are refused" {
 test "the tree is reused after real moves, but not for a move that the player lacks" {
   var searcher = Searcher.new(usual)
   with Game = fake(["a1 b1 a5 = 9 0, a1 b1 a6 = 4 0, a1 b1 a7 = 1 0, a2 = 0 0"]) {
-    expect searcher.think([1, 2]).move == 1
+    expect think(edit searcher, [1, 2]).move == 1
   }
 
   expect searcher.advance(2, 1) fails :unknown_side
   expect searcher.advance(0, 1) and searcher.advance(1, 1) and searcher.size() == 4
   with Game = fake(["a6 = 4 0, a7 = 1 0"]) {
-    inherited = searcher.think([6, 7], 0)
-    expect inherited.move == 6 and searcher.think([5, 6, 7], 0).move == 5
-    decision = searcher.think([6, 7], 10)
+    inherited = think(edit searcher, [6, 7], 0)
+    expect inherited.move == 6 and think(edit searcher, [5, 6, 7], 0).move == 5
+    decision = think(edit searcher, [6, 7], 10)
     expect decision.move == 6
     expect decision.alternatives.sum(x => x.visits) == 10
 
     // The move is known, but not for this side.
     expect not searcher.advance(1, 6) and searcher.size() == 1
-    expect searcher.think([6, 7], 0) fails :nothing_finished
+    expect think(edit searcher, [6, 7], 0) fails :nothing_finished
   }
 }
 
@@ -257,19 +172,21 @@ test "moves that are always abandoned don't stall the search" {
 
 test "a reply that stops finishing is steered around, once it has had as many chances as visits" {
   var searcher = Searcher.new(usual)
-  with Game = fake(["a1 b1 = 0 9, a1 b2 = 9 0"]) { _ = searcher.think([1], 100) }
+  with Game = fake(["a1 b1 = 0 9, a1 b2 = 9 0"]) { _ = think(edit searcher, [1], 100) }
 
   // Fewer than 100 playouts go on those chances, and then every other one finishes.
-  with Game = fake(["a1 b1 = ?, a1 b2 = 9 0"]) { expect searcher.think([1], 300).finished >= 100 }
+  with Game = fake(["a1 b1 = ?, a1 b2 = 9 0"]) {
+    expect think(edit searcher, [1], 300).finished >= 100
+  }
 }
 
 test "a player with a choice still gets past its own dead favorite, or a reply that has an equal" {
   (side, other) = each(("a", 8), ("b", 9))
   rest = "a1 {side}2 = {other} 0, a2 = 0 9"
   var searcher = Searcher.new(usual)
-  before = with Game = fake(["a1 {side}1 = 9 0, {rest}"]) { searcher.think([1, 2], 50) }
-  later = with Game = fake(["a1 {side}1 = ?, {rest}"]) { searcher.think([1, 2], 300) }
-  expect later.visits()[0] >= before.visits()[0] + 100
+  before = with Game = fake(["a1 {side}1 = 9 0, {rest}"]) { think(edit searcher, [1, 2], 50) }
+  later = with Game = fake(["a1 {side}1 = ?, {rest}"]) { think(edit searcher, [1, 2], 300) }
+  expect visits(later)[0] >= visits(before)[0] + 100
 }
 
 test "a search goes on after every move has been abandoned"
@@ -286,14 +203,16 @@ test "abandoned playouts don't make the opponent look careless"
     with Game =
       fake(["a1 b1 = 0 10, a1 b2 = 10 0, a2 b1 = 2 8", "a1 b1 = ?, a1 b2 = ?, a2 b1 = ?"]) {
   var searcher = Searcher.new(usual)
-  expect searcher.think([1, 2], 2000).move == 2
+  expect think(edit searcher, [1, 2], 2000).move == 2
 }
 
 test "past the tree, any legal move may be played" with Game = fake(["a1 b1 = 1 0, a1 b2 = 2 0"]) {
   var scores = Set<Int>()
   for seed in 0..20 {
     var searcher = Searcher.new(Settings { ..usual, seed: u64(seed) })
-    scores.add(searcher.think([1], 1).alternatives[0].mean_score.to_int() else panic("a score"))
+    scores.add(
+      think(edit searcher, [1], 1).alternatives[0].mean_score.to_int() else panic("a score")
+    )
   }
 
   expect scores == Set.of([1, 2])
@@ -304,7 +223,7 @@ test "past the tree, each legal move is about as likely as the others"
   var replies = Map<Move, Int>()
   for seed in 0..500 {
     var searcher = Searcher.new(Settings { ..usual, seed: u64(seed) })
-    _ = searcher.think([1], 1)
+    _ = think(edit searcher, [1], 1)
     reply = Game.play.calls.last() else panic("a move")
     replies.increment(reply.args.move)
   }
@@ -343,7 +262,7 @@ test "a side's moves are ranked on its own scale" {
 
 test "after advancing, a side's scale covers the lines that were kept" {
   var searcher = Searcher.new(usual)
-  with Game = fake(["a1 a1 b1 = 3 0"]) { _ = searcher.think([1], 3) }
+  with Game = fake(["a1 a1 b1 = 3 0"]) { _ = think(edit searcher, [1], 3) }
   move = each(1, 9)
   expect searcher.advance(0, move) == (move == 1)
 
@@ -354,12 +273,12 @@ test "after advancing, a side's scale covers the lines that were kept" {
 
 test "a stake that was turned down doesn't spoil the next turn" {
   var searcher = Searcher.new(usual)
-  with Game = fake(["a8 = 5 5, a9 = -500 500"]) { _ = searcher.think([8, 9], 2) }
+  with Game = fake(["a8 = 5 5, a9 = -500 500"]) { _ = think(edit searcher, [8, 9], 2) }
   _ = searcher.advance(0, each(8, 7))
 
   with Game = fake(["a1 b1 = 10 0, a1 b2 = 0 10, a2 = 3 7"]) {
     expect decide([1, 2]).move == 2
-    expect searcher.think([1, 2], 3000).move == 2
+    expect think(edit searcher, [1, 2], 3000).move == 2
   }
 }
 
@@ -406,7 +325,7 @@ test "more exploration gives a poor move more visits" with Game = fake(["a1 = 1 
 
 test "a move that was abandoned last turn isn't avoided in this one" {
   var searcher = Searcher.new(usual)
-  with Game = fake(["a1 = ?"]) { expect searcher.think([1], 1) fails :nothing_finished }
+  with Game = fake(["a1 = ?"]) { expect think(edit searcher, [1], 1) fails :nothing_finished }
   expect searcher.detours.avoids(tree.root, 0, 1)
   _ = searcher.advance(0, 1)
   expect not searcher.detours.avoids(tree.root, 0, 1)
@@ -416,7 +335,7 @@ test "a deal is only asked for weights beyond the tree, and not again if it has 
     with Game = fake(["a1 b2 a3 b4 = 1 0"]) {
   var searcher = Searcher.new(usual)
   Game.weigh.answer_next(:weighed([1.0]))
-  _ = searcher.think([1], 4)
+  _ = think(edit searcher, [1], 4)
   expect Game.weigh.calls.map(call => call.args.moves[0]) == [2, 3, 3, 4]
 }
 
@@ -430,7 +349,7 @@ test "a bad weight or a failure to weigh ends the search, and the deal is releas
 
   var searcher = Searcher.new(usual), reported: Problem? = none
   Game.weigh.answer_next(answer)
-  _ = searcher.think([1]) catch e { reported = e }
+  _ = think(edit searcher, [1]) catch e { reported = e }
   expect reported == problem and searcher.size() == 1
   expect Game.dealt == 1 and Game.live.is_empty()
 }
@@ -445,7 +364,7 @@ test "a bad estimate or a failure to estimate ends the search, and the deal is r
 
   var searcher = Searcher.new(Settings { ..usual, look_ahead: 0 }), reported: Problem? = none
   Game.estimate.answer_next(answer)
-  _ = searcher.think([1]) catch e { reported = e }
+  _ = think(edit searcher, [1]) catch e { reported = e }
   expect reported == problem and searcher.size() == 1
   expect Game.dealt == 1 and Game.live.is_empty()
 }
@@ -463,69 +382,63 @@ fn with_minimum(min_visits: Int, seed: u64, exploration: F64 = 0.7) -> Searcher 
   Searcher.new(Settings { ..usual, sides: 1, seed, exploration, min_visits })
 }
 
-fn Decision.by_code(self) -> List<Statistics> { @alternatives.sorted_by(option => option.move) }
-fn Decision.visits(self) -> List<Size> { @by_code().map(option => option.visits) }
-
-fn moves_played() -> List<Move> { Game.play.calls.map(call => call.args.move) }
-
-fn repeated(moves: [Move], times: Size) -> List<Move> {
-  List<List<Move>>.filled(times, moves).join([])
-}
-
 test "short moves take turns, however they're listed" (seed: u64) {
   moves: List<Move> = if each(false, true) { [3, 1, 2, 2] } else { [1, 2, 3] }
   with Game = fake([moves.map(move => "a{move} = {15 - 5 * move}").join(", ")]) {
     var searcher = with_minimum(4, seed)
-    decision = searcher.think(moves, 12)
+    decision = think(edit searcher, moves, 12)
     expect moves_played() == repeated([1, 2, 3], 4)
-    expect decision.visits() == [4, 4, 4] and decision.move == 1
-    expect decision.by_code().map(option => option.available) == [12, 11, 10]
+    expect visits(decision) == [4, 4, 4] and decision.move == 1
+    expect by_code(decision).map(option => option.available) == [12, 11, 10]
   }
 }
 
 test "a search that can't reach the minimum adds no playouts, and still answers" (seed: u64)
     with Game = fake([the_choice]) {
   var searcher = with_minimum(each(4, Int.max_value()), seed)
-  decision = searcher.think([1, 2, 3], 5)
-  expect Game.deal.calls.size == 5 and decision.visits() == [2, 2, 1] and decision.move == 1
+  decision = think(edit searcher, [1, 2, 3], 5)
+  expect Game.deal.calls.size == 5 and visits(decision) == [2, 2, 1] and decision.move == 1
 }
 
 test "playouts that the minimum doesn't need go to the best move" (seed: u64)
     with Game = fake([the_choice]) {
   var whole = with_minimum(50, seed), parts = with_minimum(50, seed), plain = with_minimum(0, seed)
-  decision = whole.think([1, 2, 3], 1000)
-  expect decision.visits() == [900, 50, 50]
-  _ = parts.think([1, 2, 3], 70)
-  expect parts.think([1, 2, 3], 930).alternatives == decision.alternatives
-  expect plain.think([1, 2, 3], 1000).visits() == [985, 11, 4]
+  decision = think(edit whole, [1, 2, 3], 1000)
+  expect visits(decision) == [900, 50, 50]
+  _ = think(edit parts, [1, 2, 3], 70)
+  expect think(edit parts, [1, 2, 3], 930).alternatives == decision.alternatives
+  expect visits(think(edit plain, [1, 2, 3], 1000)) == [985, 11, 4]
 }
 
 test "kept visits are shown until a move is counted, but don't count toward the minimum" (
   seed: u64,
 ) {
   var searcher = with_minimum(20, seed, exploration: 0.01)
-  with Game = fake(["a9 a1 = 10, a9 a2 = 5, a9 a3 = 0"]) { _ = searcher.think([9], 101) }
+  with Game = fake(["a9 a1 = 10, a9 a2 = 5, a9 a3 = 0"]) { _ = think(edit searcher, [9], 101) }
   expect searcher.advance(0, 9)
 
   with Game = fake([the_choice]) {
-    expect searcher.think([1, 2, 3], 0).visits() == [98, 1, 1]
-    decision = searcher.think([1, 2, 3], 1)
-    expect decision.visits() == [1, 1, 1] and decision.move == 1
-    expect searcher.think([1, 2, 3], 59).visits() == [20, 20, 20]
+    expect visits(think(edit searcher, [1, 2, 3], 0)) == [98, 1, 1]
+    decision = think(edit searcher, [1, 2, 3], 1)
+    expect visits(decision) == [1, 1, 1] and decision.move == 1
+    expect visits(think(edit searcher, [1, 2, 3], 59)) == [20, 20, 20]
     expect moves_played().last_items(60) == repeated([1, 2, 3], 20)
-    expect searcher.think([1, 2, 3], 10).visits() == [30, 20, 20]
+    expect visits(think(edit searcher, [1, 2, 3], 10)) == [30, 20, 20]
   }
 }
 
 test "what was learned about later play adds up from turn to turn" (seed: u64) {
   var searcher = with_minimum(20, seed, exploration: 0.01)
-  with Game = fake(["a8 a9 a1 = 10, a8 a9 a2 = 5, a8 a9 a3 = 0"]) { _ = searcher.think([8], 102) }
+  with Game = fake(["a8 a9 a1 = 10, a8 a9 a2 = 5, a8 a9 a3 = 0"]) {
+    _ = think(edit searcher, [8], 102)
+  }
+
   expect searcher.advance(0, 8)
 
   with Game = fake(["a9 a1 = 10, a9 a2 = 5, a9 a3 = 0"]) {
-    expect searcher.think([9], 10).visits() == [10]
+    expect visits(think(edit searcher, [9], 10)) == [10]
     expect searcher.advance(0, 9)
-    expect searcher.think([1, 2, 3], 0).visits() == [108, 1, 1]
+    expect visits(think(edit searcher, [1, 2, 3], 0)) == [108, 1, 1]
   }
 }
 
@@ -556,21 +469,21 @@ EndlessGame is Game {
 test "estimated visits count toward the minimum" (seed: u64) with Game = EndlessGame {} {
   settings = Settings { ..usual, sides: 1, seed, exploration: 0.01, look_ahead: 0, min_visits: 4 }
   var searcher = Searcher.new(settings)
-  decision = searcher.think([1, 2, 3], 20)
-  expect decision.visits() == [12, 4, 4]
+  decision = think(edit searcher, [1, 2, 3], 20)
+  expect visits(decision) == [12, 4, 4]
   expect decision.alternatives.all(option => option.estimated == option.visits)
 }
 
 test "a short move that's being avoided is passed over" (seed: u64)
     with Game = fake(["a1 = 10, a2 = ?, a3 = 0"]) {
   var searcher = with_minimum(4, seed)
-  decision = searcher.think([1, 2, 3], 16)
+  decision = think(edit searcher, [1, 2, 3], 16)
   expect moves_played() == repeated([1, 2, 3, 2], 4)
   expect (decision.finished, decision.abandoned) == (8, 8)
-  expect decision.visits() == [4, 0, 4] and decision.move == 1
+  expect visits(decision) == [4, 0, 4] and decision.move == 1
 
   // Move 2 is now the only short one, so each detour goes to the best move.
-  expect searcher.think([1, 2, 3], 8).visits() == [8, 0, 4]
+  expect visits(think(edit searcher, [1, 2, 3], 8)) == [8, 0, 4]
   expect moves_played()[16..] == repeated([1, 2], 4)
 }
 
@@ -579,7 +492,7 @@ test "when every move is being avoided, the minimum plays no part" {
   for seed in 0..20 {
     with Game = fake(["a1 = ?, a2 = ?"]) {
       var searcher = with_minimum(4, u64(seed))
-      expect searcher.think([1, 2], 3) fails :nothing_finished
+      expect think(edit searcher, [1, 2], 3) fails :nothing_finished
       played = moves_played()
       expect played[3 * seed..3 * seed + 2] == [1, 2]
       third_moves.add(played[3 * seed + 2])
@@ -592,11 +505,13 @@ test "when every move is being avoided, the minimum plays no part" {
 test "a short move waits for a deal that allows it, and holds up no other" (seed: u64) {
   var searcher = with_minimum(4, seed, exploration: 0.01)
   with Game = fake(["a1 = 10, a3 = 0, a7 = 99"]) {
-    decision = searcher.think([1, 2, 3], 20)
-    expect decision.visits() == [16, 0, 4] and decision.finished == 20
+    decision = think(edit searcher, [1, 2, 3], 20)
+    expect visits(decision) == [16, 0, 4] and decision.finished == 20
   }
 
-  with Game = fake([the_choice]) { expect searcher.think([1, 2, 3], 4).visits() == [16, 4, 4] }
+  with Game = fake([the_choice]) {
+    expect visits(think(edit searcher, [1, 2, 3], 4)) == [16, 4, 4]
+  }
 }
 
 type Few = Int where 1 <= it <= 4
@@ -631,18 +546,18 @@ test "moves that stop finishing, with one visit or none this turn, leave a third
 
   var searcher = Searcher.new(Settings { ..usual, seed, min_visits })
   with Game = fake([finishing.map(line => "a9 {line}").join(", ")]) {
-    _ = searcher.think([9], 1 + kept_playouts)
+    _ = think(edit searcher, [9], 1 + kept_playouts)
   }
 
   expect searcher.advance(0, 9)
   with Game = fake([finishing.join(", ")]) {
     for move, stopping in dead {
-      if stopping.has_visit { _ = searcher.think([move], 1) }
+      if stopping.has_visit { _ = think(edit searcher, [move], 1) }
     }
   }
 
   with Game = fake([(lines.map(line => "{line} = ?") + sound).join(", ")]) {
-    expect searcher.think(moves, 90).finished >= 30
+    expect think(edit searcher, moves, 90).finished >= 30
   }
 }
 
@@ -659,11 +574,14 @@ test "a move is still found to be best when just one of the lines after it finis
 
 test "a search in which every playout is abandoned leaves the kept statistics as they were" {
   var searcher = Searcher.new(usual)
-  with Game = fake(["a9 a1 b1 = 1 0, a9 a2 b1 = 0 1"]) { _ = searcher.think([9]) }
+  with Game = fake(["a9 a1 b1 = 1 0, a9 a2 b1 = 0 1"]) { _ = think(edit searcher, [9]) }
   expect searcher.advance(0, 9)
-  before = with Game = fake(["a1 b1 = 1 0, a2 b1 = 0 1"]) { searcher.think([1, 2], each(0, 1)) }
+  before = with Game = fake(["a1 b1 = 1 0, a2 b1 = 0 1"]) {
+    think(edit searcher, [1, 2], each(0, 1))
+  }
+
   with Game = fake([each("", "a1 = ?, a2 = ?", "a1 b1 = ?, a2 b1 = ?")]) {
-    expect searcher.think([1, 2], 20) == Decision { ..before, finished: 0, abandoned: 20 }
+    expect think(edit searcher, [1, 2], 20) == Decision { ..before, finished: 0, abandoned: 20 }
   }
 }
 
@@ -687,10 +605,10 @@ test "a reply that has been counted is still expected, however seldom it finishe
   replies: [Reply; 4],
 ) {
   var searcher = Searcher.new(Settings { ..usual, seed, min_visits: 3 })
-  with Game = fake([deal_with(replies, 0)]) { _ = searcher.think([0, 1], 6) }
+  with Game = fake([deal_with(replies, 0)]) { _ = think(edit searcher, [0, 1], 6) }
 
   deals = List.filled_by(20, at => deal_with(replies, at + 1))
-  decision = with Game = fake(deals.map(deal => deal[..])) { searcher.think([0, 1], 300) }
+  decision = with Game = fake(deals.map(deal => deal[..])) { think(edit searcher, [0, 1], 300) }
   for option in decision.alternatives {
     worth = min(replies[2 * option.move].points, replies[2 * option.move + 1].points)
 
