@@ -1,6 +1,7 @@
 // A game that's written out in full. Each deal is a list of its possible endings, such as
 // "a1 b2 = 1 0": side a plays 1, side b plays 2, and they score 1 and 0. An ending of "?" is
-// abandoned at its last move, and one of "!" fails there.
+// abandoned at its last move, and one of "!" fails there. One of "~ 1 0" is never over, but goes
+// on with a forced move 9, and has that estimate.
 import ./game { Choice, DealId, Game, ViewId }
 import ./nopeek { Decision, Searcher, Settings }
 import ./tree { Move, Side, Statistics }
@@ -8,11 +9,22 @@ import ./tree { Move, Side, Statistics }
 pub data Ending { moves: List<(Side, Move)>, outcome: Text }
 pub data Table { endings: List<Ending>, depth: Size = 0 }
 
+// Returns the estimate, if play has reached an ending that's never over.
+fn Table.estimate(self) -> List<F64>? {
+  ending = @endings[0]
+  if ending.moves.size > @depth { return none }
+  parse_scores(try ending.outcome.strip_prefix("~"))
+}
+
 pub shared type FakeGame {
   deals: List<List<Ending>>,
   pub live: Map<DealId, Table> = Map(),
   pub dealt: Size = 0,
   pub lists_backward: Bool = false,
+}
+
+fn parse_scores(text: Str) -> List<F64> {
+  text.words().map(word => word.to_float() else F64.infinity())
 }
 
 fn parse_ending(text: Str) -> Ending {
@@ -42,10 +54,9 @@ pub FakeGame is Game {
 
   fn turn(self, deal: DealId) -> Game.turn {
     state = @live[deal]
+    if state.estimate() is not none { return :to_move(Choice { side: 0, moves: [9] }) }
     ending = state.endings[0]
-    if ending.moves.size == state.depth {
-      return :over(ending.outcome.words().map(word => word.to_float() else F64.infinity()))
-    }
+    if ending.moves.size == state.depth { return :over(parse_scores(ending.outcome)) }
 
     moves = state.endings.map(other => other.moves[state.depth].1)
     side = ending.moves[state.depth].0
@@ -53,10 +64,14 @@ pub FakeGame is Game {
   }
 
   fn weigh(self, _deal: DealId, _moves: [Move]) -> Game.weigh { :unweighted }
-  fn estimate(self, _deal: DealId) -> Game.estimate { :declined }
+
+  fn estimate(self, deal: DealId) -> Game.estimate {
+    if @live[deal].estimate() is some(scores) { :estimated(scores) } else { :declined }
+  }
 
   fn play(edit self, deal: DealId, move: Move) -> Game.play {
     edit state = @live[deal]
+    if state.estimate() is not none and move == 9 { return :played }
     depth = state.depth
     state.endings.retain(ending => ending.moves[depth].1 == move)
     state.depth += 1

@@ -78,6 +78,16 @@ test "a game may last exactly max_moves" with Game = fake(["a1 b1 = 1 0"]) {
   expect decide([1], Settings { ..usual, max_moves: 1 }) fails :nothing_finished
 }
 
+// Expects a search to report a problem with its first deal, to release that, and to learn nothing.
+fn expect_stopped_by(problem: Problem, deal: Str, settings: Settings = usual) {
+  with Game = fake([deal]) {
+    var searcher = Searcher.new(settings), reported: Problem? = none
+    _ = think(edit searcher, [1]) catch e { reported = e }
+    expect reported == problem and searcher.size() == 1
+    expect Game.dealt == 1 and Game.live.is_empty()
+  }
+}
+
 test "a game's mistake is reported, and its deal is released" {
   (deal, problem) = each(
     ("a1 c1 = 0 0", Problem.unknown_side),
@@ -90,13 +100,7 @@ test "a game's mistake is reported, and its deal is released" {
     ("a1 b1 = !", Problem.game_failed),
   )
 
-  with Game = fake([deal]) {
-    var searcher = Searcher.new(usual)
-    var reported: Problem? = none
-    _ = think(edit searcher, [1]) catch e { reported = e }
-    expect reported == problem and searcher.size() == 1
-    expect Game.dealt == 1 and Game.live.is_empty()
-  }
+  expect_stopped_by(problem, deal)
 }
 
 test "a score that isn't finite is refused, for any side" with Game = fake(["a1 = 0 0"]) {
@@ -339,34 +343,26 @@ test "a deal is only asked for weights beyond the tree, and not again if it has 
   expect Game.weigh.calls.map(call => call.args.moves[0]) == [2, 3, 3, 4]
 }
 
-test "a bad weight or a failure to weigh ends the search, and the deal is released"
-    with Game = fake(["a1 b1 = 1 0"]) {
+test "a bad weight or a failure to weigh ends the search, and the deal is released" {
   (answer, problem) = each(
     (Game.weigh.weighed([-1.0]), Problem.bad_weights),
     (Game.weigh.weighed([]), Problem.bad_weights),
     (Game.weigh.failed, Problem.game_failed),
   )
 
-  var searcher = Searcher.new(usual), reported: Problem? = none
   Game.weigh.answer_next(answer)
-  _ = think(edit searcher, [1]) catch e { reported = e }
-  expect reported == problem and searcher.size() == 1
-  expect Game.dealt == 1 and Game.live.is_empty()
+  expect_stopped_by(problem, "a1 b1 = 1 0")
 }
 
-test "a bad estimate or a failure to estimate ends the search, and the deal is released"
-    with Game = fake(["a1 b1 = 1 0"]) {
+test "a bad estimate or a failure to estimate ends the search, and the deal is released" {
   (answer, problem) = each(
     (Game.estimate.estimated([0.0, 0.0 / 0.0]), Problem.bad_scores),
     (Game.estimate.estimated([0.0]), Problem.bad_scores),
     (Game.estimate.failed, Problem.game_failed),
   )
 
-  var searcher = Searcher.new(Settings { ..usual, look_ahead: 0 }), reported: Problem? = none
   Game.estimate.answer_next(answer)
-  _ = think(edit searcher, [1]) catch e { reported = e }
-  expect reported == problem and searcher.size() == 1
-  expect Game.dealt == 1 and Game.live.is_empty()
+  expect_stopped_by(problem, "a1 b1 = 1 0", Settings { ..usual, look_ahead: 0 })
 }
 
 test "an estimate doesn't hide a deal that has no moves" with Game = fake(["a1 b1 = 1 0"]) {
@@ -442,31 +438,8 @@ test "what was learned about later play adds up from turn to turn" (seed: u64) {
   }
 }
 
-// Moves 1, 2 and 3 lead to forced moves without end, where the estimates are 10, 5 and 0.
-shared type EndlessGame { first: Move? = none }
-
-EndlessGame is Game {
-  fn deal(self, _view: ViewId, _seed: u64) -> Game.deal { :dealt(0) }
-
-  fn turn(self, _deal: DealId) -> Game.turn {
-    :to_move(Choice { side: 0, moves: if @first is none { [1, 2, 3] } else { [9] } })
-  }
-
-  fn weigh(self, _deal: DealId, _moves: [Move]) -> Game.weigh { :unweighted }
-
-  fn estimate(self, _deal: DealId) -> Game.estimate {
-    :estimated([F64(15 - 5 * (@first else panic("a first move")))])
-  }
-
-  fn play(edit self, _deal: DealId, move: Move) -> Game.play {
-    if @first is none { @first = move }
-    :played
-  }
-
-  fn release(edit self, _deal: DealId) { @first = none }
-}
-
-test "estimated visits count toward the minimum" (seed: u64) with Game = EndlessGame {} {
+test "estimated visits count toward the minimum" (seed: u64)
+    with Game = fake(["a1 = ~ 10, a2 = ~ 5, a3 = ~ 0"]) {
   settings = Settings { ..usual, sides: 1, seed, exploration: 0.01, look_ahead: 0, min_visits: 4 }
   var searcher = Searcher.new(settings)
   decision = think(edit searcher, [1, 2, 3], 20)
