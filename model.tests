@@ -34,7 +34,7 @@ type Model {
   history: List<(Path, Bool)> = [],
 
   // How many playouts the other first moves get before the avoided ones may have another chance.
-  owed_playouts: Size = 0,
+  playouts_before_retry: Size = 0,
 }
 
 fn Model.scaled_mean(self, side: Side, counts: Counts) -> F64 {
@@ -60,7 +60,7 @@ fn Model.promise(self, path: Path, side: Side, move: Move) -> F64 {
 }
 
 // Returns the short move that a playout has to begin with, if there's one.
-fn Model.owed_move(self, turn: Turn) -> Move? {
+fn Model.shortest_move(self, turn: Turn) -> Move? {
   for visits in 0..@min_visits {
     for move in all_moves {
       line: Path = [(turn.side, move)]
@@ -75,7 +75,7 @@ fn Model.owed_move(self, turn: Turn) -> Move? {
 }
 
 fn Model.expect_best_try(self, path: Path, turn: Turn) {
-  if path.is_empty() and @owed_move(turn) is some(move) {
+  if path.is_empty() and @shortest_move(turn) is some(move) {
     expect turn.move == move
     return
   }
@@ -132,10 +132,10 @@ fn Model.learn(edit self, playout: Playout, players_moves: [Move]) {
     return
   }
 
-  @owed_playouts = max(@owed_playouts - 1, 0)
+  @playouts_before_retry = max(@playouts_before_retry - 1, 0)
   for side, score in scores { @every_score.push((side, score)) }
   for (before, turn) in in_tree {
-    if not before.is_empty() or @owed_playouts == 0 { @reopen(before) }
+    if not before.is_empty() or @playouts_before_retry == 0 { @reopen(before) }
     edit made = @counts.get_or_insert(before + [(turn.side, turn.move)], Counts {})
     if made.is_from_earlier_turn { made = Counts {} }
     made.visits += 1
@@ -176,12 +176,12 @@ fn Model.abandon(edit self, take path: Path, turns: [Turn]) {
   first: Path = path[..1]
   if @avoided.has(first) {
     @reopen([])
-    @owed_playouts = 0
+    @playouts_before_retry = 0
   } else if @is_dead_end(first) {
     @avoided.add(first)
-    @owed_playouts += 1
+    @playouts_before_retry += 1
   } else {
-    @owed_playouts = max(@owed_playouts - 1, 0)
+    @playouts_before_retry = max(@playouts_before_retry - 1, 0)
   }
 
   while path.size > 1 and @is_dead_end(path) {
@@ -214,7 +214,7 @@ fn Model.advance(edit self, edit searcher: Searcher, step: (Side, Move)) {
   @counts = kept
   @avoided.clear()
   @history.clear()
-  @owed_playouts = 0
+  @playouts_before_retry = 0
   @every_score.clear()
   for path, counts in @counts {
     for score in counts.scores { @every_score.push((path[path.size - 1].0, score)) }

@@ -435,13 +435,13 @@ fn Searcher.move_in_tree(
   // A playout's first move is the shortest, if there's any short move to take.
   claim if (old playout).played == 0 and @settings.min_visits > 0 {
     every move in choice.moves {
-      if @is_owed(choice.side, move) { @is_shortest(choice, result) }
+      if @is_short_and_open(choice.side, move) { @is_shortest(choice, result) }
     }
   }
 
   // The minimum decides no other move.
   claim Searcher.move_to_try returned result
-    or ((old playout).played == 0 and @is_owed(choice.side, result))
+    or ((old playout).played == 0 and @is_short_and_open(choice.side, result))
 
   // With no minimum, nothing is short, so there's no need to look up each move twice.
   may_be_short = playout.played == 0 and @settings.min_visits > 0
@@ -495,7 +495,7 @@ fn Searcher.learn(edit self, playout: Playout) {
 fn Searcher.shortest_move(self, choice: Choice) -> Move? {
   claim if result is some(move) { @is_shortest(choice, move) }
   claim if result is none {
-    every move in choice.moves { not @is_owed(choice.side, move) }
+    every move in choice.moves { not @is_short_and_open(choice.side, move) }
   }
 
   var options = choice.moves.map(move => @tree.statistics(tree.root, choice.side, move))
@@ -508,10 +508,7 @@ fn Searcher.move_to_try(self, node: tree.NodeId, choice: Choice, edit rng: rando
   claim choice.moves.has(result)
 
   var options = choice.moves.map(move => @tree.statistics(node, choice.side, move))
-  if choice.moves.any(move => not @detours.avoids(node, choice.side, move)) {
-    options.retain(option => not @detours.avoids(node, choice.side, option.move))
-  }
-
+  @detours.steer(node, choice.side, edit options)
   policy.move_to_try(options, @scales[choice.side], @settings.exploration, edit rng)
 }
 
@@ -529,14 +526,14 @@ spec fn Searcher.visits(self, side: Side, move: Move) -> Size {
 }
 
 // The move is short, and isn't being avoided.
-spec fn Searcher.is_owed(self, side: Side, move: Move) -> Bool {
+spec fn Searcher.is_short_and_open(self, side: Side, move: Move) -> Bool {
   @visits(side, move) < @settings.min_visits and not @detours.avoids(tree.root, side, move)
 }
 
-// Any other move that's owed a visit has more of them, or as many and a higher code.
+// Any other move that's short and open has more visits, or as many and a higher code.
 spec fn Searcher.is_shortest(self, choice: Choice, move: Move) -> Bool {
-  choice.moves.has(move) and @is_owed(choice.side, move) and every other in choice.moves {
-    if @is_owed(choice.side, other) {
+  choice.moves.has(move) and @is_short_and_open(choice.side, move) and every other in choice.moves {
+    if @is_short_and_open(choice.side, other) {
       (@visits(choice.side, move), move) <= (@visits(choice.side, other), other)
     }
   }

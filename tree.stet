@@ -63,6 +63,18 @@ pub fn Tree.child(self, node: NodeId, side: Side, move: Move) -> NodeId? {
   @nodes[node].edges[try @nodes[node].find(side, move)].child
 }
 
+// Returns the node that each step of a line is taken from, as far as the tree goes.
+pub fn Tree.nodes_along(self, line: [Step]) -> List<NodeId> {
+  var node = root, nodes = List<NodeId>()
+  nodes.reserve(line.size)
+  for step in line {
+    nodes.push(node)
+    node = @child(node, step.side, step.move) else break
+  }
+
+  nodes
+}
+
 pub fn Tree.statistics(self, node: NodeId, side: Side, move: Move) -> Statistics {
   claim result.move == move
 
