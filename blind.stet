@@ -101,7 +101,7 @@ spec fn Searcher.blind_deal(self, script: Script, start: Start) -> Run<Fate>? {
     :dealt => match try searcher.blind_playout(script, Position { seed, moves: [] }, start, fresh) {
       :gave(playout) => Run {
         searcher: try searcher.after_learning(playout),
-        outcome: :gave(playout.fate()),
+        outcome: :gave(playout.fate),
       }
       :failed(problem) => Run { searcher, outcome: :failed(problem) }
     }
@@ -121,7 +121,7 @@ spec fn Searcher.blind_playout(
 
   listed = match script.turn(position) {
     :to_move(choice) => choice
-    :over(scores) => return @after_ending(playout, scores, false)
+    :over(scores) => return @after_ending(playout, :finished(scores))
     :failed => return :failed(:game_failed)
   }
 
@@ -132,7 +132,7 @@ spec fn Searcher.blind_playout(
 
   if @wants_estimate(playout) {
     match script.estimate(position) {
-      :estimated(scores) => return @after_ending(playout, scores, true)
+      :estimated(scores) => return @after_ending(playout, :estimated(scores))
       :declined => {}
       :failed => return :failed(:game_failed)
     }
@@ -194,13 +194,8 @@ fn Searcher.after_choosing(
   :gave((playout, move))
 }
 
-fn Searcher.after_ending(
-  self,
-  playout: Playout,
-  scores: List<F64>,
-  is_estimate: Bool,
-) -> Outcome<Playout>? {
-  ended = @ended(playout, scores, is_estimate) catch problem { return :failed(problem) }
+fn Searcher.after_ending(self, playout: Playout, fate: Fate) -> Outcome<Playout>? {
+  ended = @ended(playout, fate) catch problem { return :failed(problem) }
   :gave(ended)
 }
 

@@ -71,8 +71,8 @@ data Tally { finished: Size = 0, estimated: Size = 0, abandoned: Size = 0 }
 
 fn Tally.plus(self, fate: Fate) -> Tally {
   match fate {
-    :finished => Tally { ..self, finished: @finished + 1 }
-    :estimated => Tally { ..self, estimated: @estimated + 1 }
+    :finished(_) => Tally { ..self, finished: @finished + 1 }
+    :estimated(_) => Tally { ..self, estimated: @estimated + 1 }
     :abandoned => Tally { ..self, abandoned: @abandoned + 1 }
   }
 }

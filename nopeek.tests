@@ -299,8 +299,12 @@ fn taught(lessons: [Lesson]) -> Searcher {
       Step { side: at % 2, legal: [0, 1], move: lesson.moves[at] }
     })
 
-    scores = lesson.scores.map(both => both.map(score => F64(score)))
-    searcher.learn(Playout { rng: random.new(0), line, scores })
+    fate: Fate = match lesson.scores {
+      some(both) => :finished(both.map(score => F64(score)))
+      none => :abandoned
+    }
+
+    searcher.learn(Playout { rng: random.new(0), line, fate })
   }
 
   searcher

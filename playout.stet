@@ -9,6 +9,9 @@ fn Start.new(player: Choice, sides: Int) -> Start fails Problem {
   Start { side: player.side, moves: Set.of(player.moves) }
 }
 
+// How a playout ends, with each side's score.
+type Fate = finished(List<F64>) | estimated(List<F64>) | abandoned
+
 // One playout, as far as it has got.
 data Playout {
   rng: random.Rng,
@@ -21,29 +24,22 @@ data Playout {
   // The deal has said that it has no weights. Asking at every move would slow whist by a tenth.
   is_unweighted: Bool = false,
 
-  // These are none unless it has reached the end of the game, or been estimated.
-  scores: List<F64>? = none,
-  is_estimate: Bool = false,
-}
-
-type Fate = finished | estimated | abandoned
-
-fn Playout.fate(self) -> Fate {
-  if @scores is none { :abandoned } else if @is_estimate { :estimated } else { :finished }
+  // It counts as abandoned until its deal gives scores.
+  fate: Fate = :abandoned,
 }
 
 // Plays out one new deal, and counts it unless it's abandoned.
 fn Searcher.try_deal(edit self, view: ViewId, start: Start) -> Fate fails Problem {
   // A playout that's abandoned, for any reason, or that fails, changes no counts.
-  claim (succeeds and result != :abandoned) or @has_counts_of(old self)
+  claim (succeeds and result is not :abandoned) or @has_counts_of(old self)
   claim if succeeds { is_only_ending(result) }
-  claim if Game.play returned :abandoned { succeeds and result == :abandoned }
+  claim if Game.play returned :abandoned { succeeds and result is :abandoned }
 
   claim every script: Script {
     if game_follows(script) {
       (old self).blind_deal(script, start) is some(blind)
         and identical(blind.searcher, self)
-        and (if succeeds { blind.outcome is :gave(same) and same == result })
+        and (if succeeds { blind.outcome is :gave(same) and identical(same, result) })
         and if fails problem { blind.outcome is :failed(same) and same == problem }
     }
   }
@@ -63,7 +59,7 @@ fn Searcher.try_deal(edit self, view: ViewId, start: Start) -> Fate fails Proble
 
   deal.release()
   @learn(playout)
-  playout.fate()
+  playout.fate
 }
 
 // Returns a seed for the next deal, and a playout with random numbers of its own.
@@ -77,8 +73,8 @@ fn Searcher.draw(edit self) -> (u64, Playout) {
 // abandoned playout leaves nothing to undo.
 fn Searcher.play_out(self, edit deal: Imagined, start: Start, take playout: Playout) -> Playout
     fails Problem {
-  proved require playout.scores is none
-  claim if succeeds { is_only_ending(result.fate()) }
+  proved require playout.fate is :abandoned
+  claim if succeeds { is_only_ending(result.fate) }
 
   // The move after a weighing doesn't have a weight of 0 while another has more.
   claim before Game.play(_, move) {
@@ -88,11 +84,12 @@ fn Searcher.play_out(self, edit deal: Imagined, start: Start, take playout: Play
   }
 
   // Its scores are the game's own, and a real result is never replaced.
-  claim if succeeds and result.scores is some(scores) {
-    if result.is_estimate {
-      last Game.estimate returned :estimated(given) and identical(given, scores)
-    } else {
-      last Game.turn returned :over(given) and identical(given, scores)
+  claim if succeeds {
+    match result.fate {
+      :finished(scores) => last Game.turn returned :over(given) and identical(given, scores)
+      :estimated(scores) =>
+        last Game.estimate returned :estimated(given) and identical(given, scores)
+      :abandoned => true
     }
   }
 
@@ -106,7 +103,7 @@ fn Searcher.play_out(self, edit deal: Imagined, start: Start, take playout: Play
 
   loop {
     decreases @settings.max_moves - playout.played
-    invariant playout.scores is none and ended_playouts() == 0 and estimates() == 0
+    invariant playout.fate is :abandoned and ended_playouts() == 0 and estimates() == 0
     invariant after Game.weigh(_, _) returned _ { Game.play called }
     invariant every script: Script {
       if game_follows(script) {
@@ -119,13 +116,13 @@ fn Searcher.play_out(self, edit deal: Imagined, start: Start, take playout: Play
 
     choice = match deal.turn() {
       :to_move(listed) => @allowed(playout, start, listed)
-      :over(scores) => return @ended(playout, scores, is_estimate: false)
+      :over(scores) => return @ended(playout, :finished(scores))
       :failed => fail :game_failed
     }
 
     if @wants_estimate(playout) {
       match deal.estimate() {
-        :estimated(scores) => return @ended(playout, scores, is_estimate: true)
+        :estimated(scores) => return @ended(playout, :estimated(scores))
         :declined => {}
         :failed => fail :game_failed
       }
@@ -167,29 +164,29 @@ fn Searcher.wants_estimate(self, playout: Playout) -> Bool {
     or (playout.node is none and playout.played - playout.line.size >= look_ahead)
 }
 
-fn Searcher.ended(self, take playout: Playout, take scores: List<F64>, is_estimate: Bool) -> Playout
-    fails Problem {
-  claim if succeeds {
-    result.is_estimate == is_estimate and result.scores is some(kept) and identical(kept, scores)
-  }
+// Checks the scores that a deal has given, and makes them the playout's fate.
+fn Searcher.ended(self, take playout: Playout, take fate: Fate) -> Playout fails Problem {
+  claim if succeeds { identical(result.fate, fate) }
 
   if playout.played == 0 { fail :deal_does_not_fit }
-  if scores.size != @settings.sides or scores.any(x => not x.is_finite()) { fail :bad_scores }
-  playout.scores = scores
-  playout.is_estimate = is_estimate
+  if fate is :finished(scores) | :estimated(scores) {
+    if scores.size != @settings.sides or scores.any(x => not x.is_finite()) { fail :bad_scores }
+  }
+
+  playout.fate = fate
   playout
 }
 
 // Counts a playout that has scores, or steers around one that was abandoned.
 fn Searcher.learn(edit self, playout: Playout) {
-  scores = playout.scores else {
-    @detours.note_abandoned(@tree, playout.line)
-    return
+  match playout.fate {
+    :finished(scores) | :estimated(scores) => {
+      @detours.note_counted(@tree, playout.line)
+      @tree.record(playout.line, scores, is_estimate: playout.fate is :estimated(_))
+      for side, score in scores { @scales[side].include(score) }
+    }
+    :abandoned => @detours.note_abandoned(@tree, playout.line)
   }
-
-  @detours.note_counted(@tree, playout.line)
-  @tree.record(playout.line, scores, playout.is_estimate)
-  for side, score in scores { @scales[side].include(score) }
 }
 
 fn check(choice: Choice, sides: Int) fails Problem {

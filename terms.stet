@@ -37,7 +37,7 @@ spec fn estimates() -> Int {
 
 // The game has ended one playout in this way, and given no other scores.
 spec fn is_only_ending(fate: Fate) -> Bool {
-  ended_playouts() == Int(fate == :finished) and estimates() == Int(fate == :estimated)
+  ended_playouts() == Int(fate is :finished(_)) and estimates() == Int(fate is :estimated(_))
 }
 
 // How many deals the game has handed out in this call, less the releases.
