@@ -63,7 +63,7 @@ spec fn Searcher.blind_search(
   player: Choice,
   playouts: Size,
 ) -> Run<Decision>? {
-  match try start_for(player, @settings.sides) {
+  match try after_starting(player, @settings.sides) {
     :gave(start) => @blind_rest(script, player, start, playouts, 0, Tally {})
     :failed(problem) => Run { searcher: self, outcome: :failed(problem) }
   }
@@ -82,13 +82,19 @@ spec fn Searcher.blind_rest(
   decreases playouts - done
 
   if done == playouts {
-    return Run { searcher: self, outcome: try @decided(player, tally) }
+    return Run { searcher: self, outcome: try @after_deciding(player, tally) }
   }
 
   run = try @blind_deal(script, start)
   match run.outcome {
-    :gave(fate) =>
-      run.searcher.blind_rest(script, player, start, playouts, done + 1, try tallied(tally, fate))
+    :gave(fate) => run.searcher.blind_rest(
+      script,
+      player,
+      start,
+      playouts,
+      done + 1,
+      try after_tallying(tally, fate),
+    )
     :failed(problem) => Run { searcher: run.searcher, outcome: :failed(problem) }
   }
 }
@@ -96,7 +102,7 @@ spec fn Searcher.blind_rest(
 spec fn Searcher.blind_deal(self, script: Script, start: Start) -> Run<Fate>? {
   opaque
 
-  (searcher, seed, fresh) = try @after_draw()
+  (searcher, seed, fresh) = try @after_drawing()
   match script.deal(seed) {
     :dealt => match try searcher.blind_playout(script, Position { seed, moves: [] }, start, fresh) {
       :gave(playout) => Run {
@@ -150,22 +156,22 @@ spec fn Searcher.blind_playout(
   }
 }
 
-// A spec function can't call code that edits a value or may panic, so these do that for it, on a
-// copy. To a proof, their result is none if the code panics.
+// A spec function can't call code that edits a value or may panic, so each `after_` function does
+// that for it, on a copy. To a proof, its result is none if the code panics.
 
-fn start_for(player: Choice, sides: Int) -> Outcome<Start>? {
+fn after_starting(player: Choice, sides: Int) -> Outcome<Start>? {
   start = Start.new(player, sides) catch problem { return :failed(problem) }
   :gave(start)
 }
 
-fn tallied(tally: Tally, fate: Fate) -> Tally? { tally.plus(fate) }
+fn after_tallying(tally: Tally, fate: Fate) -> Tally? { tally.plus(fate) }
 
-fn Searcher.decided(self, player: Choice, tally: Tally) -> Outcome<Decision>? {
+fn Searcher.after_deciding(self, player: Choice, tally: Tally) -> Outcome<Decision>? {
   decision = @decide(player, tally) catch problem { return :failed(problem) }
   :gave(decision)
 }
 
-fn Searcher.after_draw(take self) -> (Searcher, u64, Playout)? {
+fn Searcher.after_drawing(take self) -> (Searcher, u64, Playout)? {
   (seed, playout) = @draw()
   (self, seed, playout)
 }

@@ -163,8 +163,8 @@ export fn Searcher.search(edit self, view: ViewId, player: Choice, playouts: Siz
     or Game.estimate returned :estimated(_)
     or @has_counts_of(old self)
 
-  first = in_order(player)
-  start = Start.new(first, @settings.sides)
+  sorted_choice = in_order(player)
+  start = Start.new(sorted_choice, @settings.sides)
   var tally = Tally {}
   for done in 0..playouts {
     invariant tally.finished + tally.estimated + tally.abandoned == done
@@ -174,8 +174,8 @@ export fn Searcher.search(edit self, view: ViewId, player: Choice, playouts: Siz
     invariant every script: Script {
       if game_follows(script) {
         identical(
-          @blind_rest(script, first, start, playouts, done, tally),
-          (old self).blind_search(script, first, playouts),
+          @blind_rest(script, sorted_choice, start, playouts, done, tally),
+          (old self).blind_search(script, sorted_choice, playouts),
         )
       }
     }
@@ -183,7 +183,7 @@ export fn Searcher.search(edit self, view: ViewId, player: Choice, playouts: Siz
     tally = tally.plus(@try_deal(view, start))
   }
 
-  @decide(first, tally)
+  @decide(sorted_choice, tally)
 }
 
 // Follows a move that was really made, by any side, and keeps what was learned about the play after

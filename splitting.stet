@@ -3,25 +3,26 @@
 part of nopeek
 
 // Two searches leave the same searcher as one with all of their playouts, and give the same move
-// and alternatives, or the same problem. The first may have had nothing to recommend yet.
+// and alternatives, or the same problem. The first makes `split` of the playouts, and may have had
+// nothing to recommend yet.
 pub proof fn splitting_changes_nothing(
   searcher: Searcher,
   script: Script,
   player: Choice,
-  first: Size,
+  split: Size,
   playouts: Size,
 ) {
-  require first <= playouts
+  require split <= playouts
 
-  claim if searcher.blind_search(script, player, first) is some(one)
+  claim if searcher.blind_search(script, player, split) is some(one)
       and one.outcome is :gave(_) | :failed(:nothing_finished)
-      and one.searcher.blind_search(script, player, playouts - first) is some(two)
+      and one.searcher.blind_search(script, player, playouts - split) is some(two)
       and searcher.blind_search(script, player, playouts) is some(whole) {
     ends_alike(two, whole)
   }
 
-  if start_for(player, searcher.settings.sides) is some(:gave(start)) {
-    rest_splits(searcher, script, player, start, first, playouts, 0, Tally {})
+  if after_starting(player, searcher.settings.sides) is some(:gave(start)) {
+    rest_splits(searcher, script, player, start, split, playouts, 0, Tally {})
   }
 }
 
@@ -40,18 +41,18 @@ proof fn rest_splits(
   script: Script,
   player: Choice,
   start: Start,
-  first: Size,
+  split: Size,
   playouts: Size,
   done: Size,
   tally: Tally,
 ) {
-  require done <= first <= playouts, tally.total() == done
-  decreases first - done
+  require done <= split <= playouts, tally.total() == done
+  decreases split - done
 
-  claim if searcher.blind_rest(script, player, start, first, done, tally) is some(one)
+  claim if searcher.blind_rest(script, player, start, split, done, tally) is some(one)
       and one.outcome is :gave(_) | :failed(:nothing_finished) {
     one.searcher.settings.sides == searcher.settings.sides
-      and if one.searcher.blind_rest(script, player, start, playouts - first, 0, Tally {})
+      and if one.searcher.blind_rest(script, player, start, playouts - split, 0, Tally {})
             is some(two)
           and searcher.blind_rest(script, player, start, playouts, done, tally) is some(whole) {
             ends_alike(two, whole)
@@ -59,12 +60,12 @@ proof fn rest_splits(
   }
 
   how_a_deal_ends(searcher, script, start)
-  if done == first {
-    only_the_rest_matters(searcher, script, player, start, first, playouts, done, Tally {}, tally)
+  if done == split {
+    only_the_rest_matters(searcher, script, player, start, split, playouts, done, Tally {}, tally)
   } else if searcher.blind_deal(script, start) is some(run)
       and run.outcome is :gave(fate)
-      and tallied(tally, fate) is some(next) {
-    rest_splits(run.searcher, script, player, start, first, playouts, done + 1, next)
+      and after_tallying(tally, fate) is some(next) {
+    rest_splits(run.searcher, script, player, start, split, playouts, done + 1, next)
   }
 }
 
@@ -74,16 +75,16 @@ proof fn only_the_rest_matters(
   script: Script,
   player: Choice,
   start: Start,
-  first: Size,
+  split: Size,
   playouts: Size,
   done: Size,
   own: Tally,
   tally: Tally,
 ) {
-  require first <= done <= playouts, own.total() == done - first, tally.total() == done
+  require split <= done <= playouts, own.total() == done - split, tally.total() == done
   decreases playouts - done
 
-  claim if searcher.blind_rest(script, player, start, playouts - first, done - first, own)
+  claim if searcher.blind_rest(script, player, start, playouts - split, done - split, own)
         is some(two)
       and searcher.blind_rest(script, player, start, playouts, done, tally) is some(whole) {
     ends_alike(two, whole)
@@ -92,14 +93,14 @@ proof fn only_the_rest_matters(
   if done < playouts
       and searcher.blind_deal(script, start) is some(run)
       and run.outcome is :gave(fate)
-      and tallied(own, fate) is some(next_own)
-      and tallied(tally, fate) is some(next) {
+      and after_tallying(own, fate) is some(next_own)
+      and after_tallying(tally, fate) is some(next) {
     only_the_rest_matters(
       run.searcher,
       script,
       player,
       start,
-      first,
+      split,
       playouts,
       done + 1,
       next_own,
@@ -117,7 +118,7 @@ proof fn how_a_deal_ends(searcher: Searcher, script: Script, start: Start) {
     identical(run.searcher.settings, searcher.settings)
       and run.outcome is not :failed(:nothing_finished)
   } by {
-    if searcher.after_draw() is some((drawn, seed, fresh)) {
+    if searcher.after_drawing() is some((drawn, seed, fresh)) {
       how_a_playout_ends(drawn, script, Position { seed, moves: [] }, start, fresh)
     }
   }

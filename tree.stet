@@ -48,9 +48,10 @@ pub type Tree {
   // These are in one list, so that nothing recurses, however long a game is.
   nodes: List<Node> = [Node {}],
 
-  // The root as earlier turns left it. Their deals may have known less than this turn's do, so the
-  // root itself has only this turn's statistics.
-  kept_root: Node = Node {},
+  // The statistics that earlier turns left for the root's moves. Their deals may have known less
+  // than this turn's do, so the root itself has only this turn's. This is a Node just for its
+  // lookup, and its edges' children and scores aren't used.
+  old_statistics: Node = Node {},
 }
 
 pub fn Tree.new() -> Tree { Tree {} }
@@ -85,7 +86,7 @@ pub fn Tree.statistics(self, node: NodeId, side: Side, move: Move) -> Statistics
 pub fn Tree.kept_statistics(self, side: Side, move: Move) -> Statistics {
   claim result.move == move
 
-  @kept_root.statistics(side, move)
+  @old_statistics.statistics(side, move)
 }
 
 // Returns a scale for each side, of the scores that were counted for its moves.
@@ -99,7 +100,7 @@ pub fn Tree.scales(self, sides: Size) -> List<Scale> {
 }
 
 // Counts a playout, given its first steps from the root and each side's final score.
-pub fn Tree.record(edit self, line: [Step], scores: [F64], is_estimate: Bool = false) {
+pub fn Tree.record(edit self, line: [Step], scores: [F64], is_estimate: Bool) {
   var node = root
   for step in line {
     child = @child(node, step.side, step.move) else @add_child(node, step.side, step.move)
@@ -119,20 +120,20 @@ pub fn Tree.advance(edit self, side: Side, move: Move) -> Bool {
     return false
   }
 
-  // The kept nodes are also the queue of those whose children haven't been moved yet.
-  var kept: List<Node> = [replace(edit @nodes[new_root], Node {})], parent = 0
-  while parent < kept.size {
-    for at in 0..kept[parent].edges.size {
-      child = replace(edit kept[parent].edges[at].child, kept.size)
-      kept.push(replace(edit @nodes[child], Node {}))
+  // The survivors are also the queue of those whose children haven't been moved yet.
+  var survivors: List<Node> = [replace(edit @nodes[new_root], Node {})], parent = 0
+  while parent < survivors.size {
+    for at in 0..survivors[parent].edges.size {
+      child = replace(edit survivors[parent].edges[at].child, survivors.size)
+      survivors.push(replace(edit @nodes[child], Node {}))
     }
 
     parent += 1
   }
 
-  @kept_root = kept[root]
-  for edit edge in kept[root].edges { edge.statistics = untried(edge.statistics.move) }
-  @nodes = kept
+  @old_statistics = survivors[root]
+  for edit edge in survivors[root].edges { edge.statistics = untried(edge.statistics.move) }
+  @nodes = survivors
   true
 }
 

@@ -2,9 +2,9 @@ fn step(side: Side, legal: [Move], move: Move) -> Step { Step { side, legal, mov
 
 test "a move is only available in the playouts where it was legal" {
   var tree = Tree.new()
-  tree.record([step(0, [1, 2], 1)], [4.0])
-  tree.record([step(0, [1, 2], 2)], [0.0])
-  tree.record([step(0, [2], 2)], [1.0])
+  tree.record([step(0, [1, 2], 1)], [4.0], is_estimate: false)
+  tree.record([step(0, [1, 2], 2)], [0.0], is_estimate: false)
+  tree.record([step(0, [2], 2)], [1.0], is_estimate: false)
   expect tree.statistics(root, 0, 1)
     == Statistics { move: 1, visits: 1, available: 2, mean_score: 4.0 }
   expect tree.statistics(root, 0, 2)
@@ -13,7 +13,10 @@ test "a move is only available in the playouts where it was legal" {
 
 test "the mean of huge scores is finite" {
   var tree = Tree.new()
-  for sign in [1.0, 1.0, -1.0, -1.0] { tree.record([step(0, [1], 1)], [sign * F64.max_value()]) }
+  for sign in [1.0, 1.0, -1.0, -1.0] {
+    tree.record([step(0, [1], 1)], [sign * F64.max_value()], is_estimate: false)
+  }
+
   expect tree.statistics(root, 0, 1).mean_score.abs() < F64.max_value() / 1e12
 }
 
@@ -35,7 +38,7 @@ fn Tree.record_all(edit self, playouts: [Playout]) {
       step(choice.side(), [0, 1, 2].filter(move => choice.allows(move)), choice.move)
     })
 
-    @record(line, playout.scores.map(score => F64(score)))
+    @record(line, playout.scores.map(score => F64(score)), is_estimate: false)
   }
 }
 
@@ -120,7 +123,7 @@ test "each side's moves are told apart, however many a node has" (codes: Set<Mov
     for at, move in moves {
       for side in 0..2 {
         scores = [F64(at), F64(at) + 0.5]
-        tree.record([step(side, [move], move)], scores)
+        tree.record([step(side, [move], move)], scores, is_estimate: false)
         expect tree.statistics(root, side, move)
           == Statistics { move, visits, available: visits, mean_score: scores[side] }
       }
