@@ -3,8 +3,7 @@
 import ./game { Choice, Game }
 import ./nopeek { Searcher, Settings }
 import ./random_game {
-  Call, Calls, Guidance, Player, Playout, RandomGame, Turn, all_moves, max_moves, settings_for,
-  sides,
+  Call, Calls, Extras, Player, Playout, RandomGame, Turn, all_moves, max_moves, settings_for, sides,
 }
 import ./tree { Move, Side, Statistics }
 
@@ -50,8 +49,8 @@ fn Model.current(self, path: Path) -> Counts? {
   if counts.is_from_earlier_turn { none } else { counts }
 }
 
-// How much a move deserves to be tried next.
-fn Model.promise(self, path: Path, side: Side, move: Move) -> F64 {
+// This is the move's scaled mean, plus a bonus for having been neglected.
+fn Model.priority_to_try(self, path: Path, side: Side, move: Move) -> F64 {
   line = path + [(side, move)]
   if @avoided.has(line) { return -1.0 }
   counts = @current(line) else return F64.infinity()
@@ -83,9 +82,9 @@ fn Model.expect_best_try(self, path: Path, turn: Turn) {
   // If every move is being avoided, then none is.
   is_trapped = turn.listed.all(move => @avoided.has(path + [(turn.side, move)]))
   model = if is_trapped { Model { ..self, avoided: Set() } } else { self }
-  tried = model.promise(path, turn.side, turn.move)
+  tried = model.priority_to_try(path, turn.side, turn.move)
   expect turn.listed.has(turn.move)
-  expect turn.listed.all(move => model.promise(path, turn.side, move) <= tried + 1e-9)
+  expect turn.listed.all(move => model.priority_to_try(path, turn.side, move) <= tried + 1e-9)
 }
 
 // In these two, `edge` is how many moves it took to get beyond the tree, if the playout did.
@@ -164,8 +163,8 @@ fn Model.is_dead_end(self, path: Path) -> Bool {
     and (path.size == 1 or earlier_streaks.all(streak => in_a_row > 10 * streak))
 }
 
-// An exact tie matters here, so this rounds as a running mean does.
-fn Model.worth(self, path: Path) -> F64 {
+// Steering compares plain means. An exact tie matters there, so this rounds as the library's does.
+fn Model.running_mean(self, path: Path) -> F64 {
   counts = @counts.get(path) else return -F64.infinity()
   var mean = 0.0
   for at, score in counts.scores { mean += score / F64(at + 1) - mean / F64(at + 1) }
@@ -189,7 +188,7 @@ fn Model.abandon(edit self, take path: Path, turns: [Turn]) {
     turn = turns[before.size]
     var lines = turn.listed.map(move => before + [(turn.side, move)])
     if turn.side != turns[0].side and turns[0].listed.size > 1 {
-      lines.retain(line => @worth(line) >= @worth(path))
+      lines.retain(line => @running_mean(line) >= @running_mean(path))
     }
 
     if lines.any(line => line != path and not @avoided.has(line)) {
@@ -221,13 +220,13 @@ fn Model.advance(edit self, edit searcher: Searcher, step: (Side, Move)) {
   }
 }
 
-// How much a move deserves to be recommended.
-fn Model.merit(self, side: Side, move: Move) -> F64 {
+// This is the move's scaled mean, less a deduction for having few visits.
+fn Model.priority_to_recommend(self, side: Side, move: Move) -> F64 {
   counts = @counts.get([(side, move)]) else return -F64.infinity()
-  merit = @scaled_mean(side, counts) - 1.0 / F64(counts.visits).sqrt()
+  cautious_mean = @scaled_mean(side, counts) - 1.0 / F64(counts.visits).sqrt()
 
   // That's from -1 to 1, so this puts a move after all that have been counted this turn.
-  if counts.is_from_earlier_turn { merit - 3.0 } else { merit }
+  if counts.is_from_earlier_turn { cautious_mean - 3.0 } else { cautious_mean }
 }
 
 // Searches, and checks the answer against the model's counts.
@@ -256,7 +255,8 @@ fn Model.expect_alternatives(self, side: Side, alternatives: [Statistics]) {
     expect option.estimated == counts.estimated
     expect (option.mean_score - counts.scores.sum() / F64(max(counts.visits, 1))).abs() < 1e-9
     for better in alternatives[..at] {
-      expect @merit(side, better.move) + 1e-9 >= @merit(side, option.move)
+      expect @priority_to_recommend(side, better.move) + 1e-9
+        >= @priority_to_recommend(side, option.move)
       if (better.visits, better.mean_score) == (option.visits, option.mean_score)
           and (@current([(side, better.move)]) is none)
             == (@current([(side, option.move)]) is none) {
@@ -280,9 +280,9 @@ fn Model.expect_whole_tree(edit self, searcher: Searcher) {
   }
 }
 
-fn expect_agreement(seed: u64, calls: [Call], guidance: Guidance = Guidance {}) {
-  settings = settings_for(seed, guidance)
-  Game.guide(guidance)
+fn expect_agreement(seed: u64, calls: [Call], extras: Extras = Extras {}) {
+  settings = settings_for(seed, extras)
+  Game.offer_weights(extras.has_weights)
   var searcher = Searcher.new(settings)
   Settings { exploration, look_ahead, min_visits, .. } = settings
   var model = Model { exploration, look_ahead, min_visits }
@@ -306,20 +306,16 @@ test "searches try, count and rank moves as a plain model does" (seed: u64, call
   expect_agreement(seed, calls)
 }
 
-test "searches weigh and estimate as a plain model does" (
-  seed: u64,
-  calls: Calls,
-  guidance: Guidance,
-) {
-  expect_agreement(seed, calls, Guidance { ..guidance, min_visits: 0 })
+test "searches weigh and estimate as a plain model does" (seed: u64, calls: Calls, extras: Extras) {
+  expect_agreement(seed, calls, Extras { ..extras, min_visits: 0 })
 }
 
 test "searches make up a minimum of visits as a plain model does" (
   seed: u64,
   calls: Calls,
-  guidance: Guidance,
+  extras: Extras,
 ) {
-  expect_agreement(seed, calls, guidance)
+  expect_agreement(seed, calls, extras)
 }
 
 test "a minimum agrees with the model over several turns, as moves stop being short" (seed: u64) {
@@ -331,20 +327,20 @@ test "a minimum agrees with the model over several turns, as moves stop being sh
     :follow_last_playout,
     :search(next, 30),
   ]
-  expect_agreement(seed, calls, Guidance { min_visits: 5 })
+  expect_agreement(seed, calls, Extras { min_visits: 5 })
 }
 
 type FewPlayouts = Int where 0 <= it <= 5
 
 test "a turn agrees with the model while only some of the kept moves have been counted" (
   seed: u64,
-  guidance: Guidance,
+  extras: Extras,
   next: Player,
   playouts: [FewPlayouts; 3],
 ) {
   forced = Player { side: (next.side + 2) % sides, move: 0, others: [false; 4] }
   earlier: List<Call> = [:search(forced, 30), :follow_last_playout]
-  expect_agreement(seed, earlier + playouts.map(few => Call.search(next, few)), guidance)
+  expect_agreement(seed, earlier + playouts.map(few => Call.search(next, few)), extras)
 }
 
 test "detours agree with the model when most playouts are abandoned" {
@@ -355,9 +351,9 @@ test "detours agree with the model when most playouts are abandoned" {
 
 test "a well-grown tree agrees with the model, at each look-ahead" {
   player = Player { side: 0, move: 0, others: [false; 4] }
-  guidance = Guidance { has_weights: true, look_ahead: each(0..=max_moves) }
+  extras = Extras { has_weights: true, look_ahead: each(0..=max_moves) }
   calls = List<Call>.filled(6, :search(player, 30)) + [:follow_last_playout]
-  expect_agreement(3, calls, guidance)
+  expect_agreement(3, calls, extras)
 }
 
 test "playouts that were abandoned last turn don't count toward a detour in this one" {

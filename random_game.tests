@@ -1,8 +1,8 @@
 // A game with random rules, for the tests that run generated searches. Like a real one, it answers
 // from the deal's seed and the moves so far. It notes each playout, for a test to look at.
 import random
-import ./game { Choice, DealId, Game, Problem, ViewId }
-import ./nopeek { Decision, Searcher, Settings }
+import ./game { Choice, DealId, Game, ViewId }
+import ./nopeek { Settings }
 import ./tree { Move, Side }
 
 pub const sides = 3
@@ -32,15 +32,15 @@ type LookAhead = Int where 0 <= it <= max_moves
 type MinVisits = Int where 0 <= it <= 12
 
 // A game may use any of weights, estimates and a minimum of visits.
-pub data Guidance {
+pub data Extras {
   has_weights: Bool = false,
   look_ahead: LookAhead? = none,
   min_visits: MinVisits = 0,
 }
 
-pub fn settings_for(seed: u64, guidance: Guidance) -> Settings {
+pub fn settings_for(seed: u64, extras: Extras) -> Settings {
   exploration = [0.2, 0.7, 3.0][Int(seed % 3)]
-  Guidance { look_ahead, min_visits, .. } = guidance
+  Extras { look_ahead, min_visits, .. } = extras
   Settings { sides, seed, exploration, max_moves, look_ahead, min_visits }
 }
 
@@ -77,7 +77,7 @@ pub shared type RandomGame {
 
 pub fn RandomGame.new(secret: u64 = 0) -> RandomGame { RandomGame { secret } }
 
-pub fn RandomGame.guide(edit self, guidance: Guidance) { @has_weights = guidance.has_weights }
+pub fn RandomGame.offer_weights(edit self, has_weights: Bool) { @has_weights = has_weights }
 
 pub fn RandomGame.give_up_often(edit self) { @chance_of_giving_up = 0.4 }
 
