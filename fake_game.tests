@@ -95,9 +95,16 @@ const mixed: List<Text> = [
 
 pub fn mixed_game() -> FakeGame { fake(mixed.map(deal => deal[..])) }
 
+pub const the_choice = "a1 = 10, a2 = 5, a3 = 0"
+
 // The rest is for running searches and reading their answers.
 
 pub const usual = Settings { sides: 2, seed: 1, exploration: 0.7, max_moves: 100 }
+
+// Returns a searcher for a game with one side.
+pub fn with_minimum(min_visits: Int, seed: u64, exploration: F64 = 0.7) -> Searcher {
+  Searcher.new(Settings { ..usual, sides: 1, seed, exploration, min_visits })
+}
 
 // Searches for side a, which has these moves.
 pub fn think(edit searcher: Searcher, moves: [Move], playouts: Size = 300) -> Decision {

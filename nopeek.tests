@@ -1,5 +1,6 @@
+// Tests what a search recommends, its seed and settings, and then trees that are reused.
 import ./fake_game {
-  by_code, decide, fake, mixed_game, moves_played, repeated, think, usual, visits,
+  decide, fake, mixed_game, moves_played, repeated, the_choice, think, usual, visits, with_minimum,
 }
 
 test "the opponent is expected to find its best reply"
@@ -39,152 +40,11 @@ test "only the player's real moves are tried or recommended"
   expect decision.alternatives[2].visits == 0 and Game.play(_, 3) never called
 }
 
-test "the answer depends on the seed, and not on the order of moves or on pauses" (seed: u64) {
-  settings = Settings { ..usual, seed }
-  var whole = Searcher.new(settings), parts = Searcher.new(settings)
-  with Game = mixed_game() { _ = think(edit whole, [1, 2], 60) }
-  with Game = mixed_game() {
-    Game.lists_backward = true
-    for _ in 0..2 { _ = think(edit parts, [2, 1], 30) }
-  }
-
-  expect whole.tree == parts.tree
-}
-
-test "another seed imagines other deals" with Game = mixed_game() {
-  expect decide([1, 2]) != decide([1, 2], Settings { ..usual, seed: 2 })
-}
-
-// A saved game has to replay after an upgrade. cpp/tests/wrapper.cpp expects these seeds too.
-test "a seed gives the same deals in every run" with Game = fake(["a1 = 0 0"]) {
-  var searcher = Searcher.new(Settings { ..usual, seed: 42 })
-  _ = think(edit searcher, [1], 3)
-  expect Game.deal.calls.map(call => call.args.seed)
-    == [0x8ee445d14631c453, 0x9f62288718cc63b6, 0x677934ebdad555c5]
-}
-
-test "abandoned playouts change no counts" {
-  var searcher = Searcher.new(Settings { ..usual, max_moves: 3 })
-  before = with Game = mixed_game() { think(edit searcher, [1, 2]) }
-  earlier = searcher.tree
-  with Game = fake([each("", "a1 b1 = ?, a2 b7 = ?", "a1 b2 a1 b1 = 1 0")]) {
-    expect think(edit searcher, [1, 2], 20) == Decision { ..before, finished: 0, abandoned: 20 }
-    expect searcher.tree == earlier and Game.live.is_empty()
-  }
-}
-
-test "a game may last exactly max_moves" with Game = fake(["a1 b1 = 1 0"]) {
-  expect decide([1], Settings { ..usual, max_moves: 2 }).finished == 300
-  expect decide([1], Settings { ..usual, max_moves: 1 }) fails :nothing_finished
-}
-
-// Expects a search to report a problem with its first deal, to release that, and to learn nothing.
-fn expect_stopped_by(problem: Problem, deal: Str, settings: Settings = usual) {
-  with Game = fake([deal]) {
-    var searcher = Searcher.new(settings), reported: Problem? = none
-    _ = think(edit searcher, [1]) catch e { reported = e }
-    expect reported == problem and searcher.size() == 1
-    expect Game.dealt == 1 and Game.live.is_empty()
-  }
-}
-
-test "a game's mistake is reported, and its deal is released" {
-  (deal, problem) = each(
-    ("a1 c1 = 0 0", Problem.unknown_side),
-    ("b1 = 0 0", Problem.deal_does_not_fit),
-    ("a2 = 0 0", Problem.deal_does_not_fit),
-    ("= 0 0", Problem.deal_does_not_fit),
-    ("a1 = 0", Problem.bad_scores),
-    ("a1 = 0 0 0", Problem.bad_scores),
-    ("a1 = 0 infinite", Problem.bad_scores),
-    ("a1 b1 = !", Problem.game_failed),
-  )
-
-  expect_stopped_by(problem, deal)
-}
-
-test "a score that isn't finite is refused, for any side" with Game = fake(["a1 = 0 0"]) {
-  bad = each(F64.infinity(), -F64.infinity(), 0.0 / 0.0)
-  Game.turn.answer_next(:to_move(Choice { side: 0, moves: [1] }))
-  Game.turn.answer_next(:over(each([bad, 0.0], [0.0, bad])))
-  expect decide([1]) fails :bad_scores
-}
-
-test "a failed or empty answer ends the search" with Game = mixed_game() {
-  expect decide([]) fails :no_moves
-  Game.turn.answer_next(:to_move(Choice { side: 0, moves: [] }))
-  expect decide([1]) fails :no_moves
-  Game.turn.answer_next(:failed)
-  expect decide([1]) fails :game_failed
-  Game.deal.answer_next(:failed)
-  expect decide([1]) fails :game_failed
-  expect Game.live.is_empty()
-}
-
-test "an unknown side is refused, from the view or from a deal" with Game = fake(["a1 = 0 0"]) {
-  var searcher = Searcher.new(usual)
-  stranger = Choice { side: each(Int.min_value(), -1, 2, Int.max_value()), moves: [1] }
-  expect searcher.search(0, stranger, 1) fails :unknown_side
-  Game.turn.answer_next(:to_move(stranger))
-  expect think(edit searcher, [1]) fails :unknown_side
-  expect Game.dealt == 1 and Game.live.is_empty()
-}
-
-test "bad settings are refused" {
-  expect Searcher.new(Settings { ..usual, sides: each(0, -1, Int.max_value()) }) fails :bad_settings
-  expect Searcher.new(Settings { ..usual, max_moves: 0 }) fails :bad_settings
-  expect Searcher.new(Settings { ..usual, look_ahead: -1 }) fails :bad_settings
-  expect Searcher.new(Settings { ..usual, min_visits: -1 }) fails :bad_settings
-  for exploration in [0.0, -1.0, F64.infinity(), 0.0 / 0.0] {
-    expect Searcher.new(Settings { ..usual, exploration }) fails :bad_settings
-  }
-}
-
-test "the tree is reused after real moves, but not for a move that the player lacks" {
-  var searcher = Searcher.new(usual)
-  with Game = fake(["a1 b1 a5 = 9 0, a1 b1 a6 = 4 0, a1 b1 a7 = 1 0, a2 = 0 0"]) {
-    expect think(edit searcher, [1, 2]).move == 1
-  }
-
-  expect searcher.advance(2, 1) fails :unknown_side
-  expect searcher.advance(0, 1) and searcher.advance(1, 1) and searcher.size() == 4
-  with Game = fake(["a6 = 4 0, a7 = 1 0"]) {
-    inherited = think(edit searcher, [6, 7], 0)
-    expect inherited.move == 6 and think(edit searcher, [5, 6, 7], 0).move == 5
-    decision = think(edit searcher, [6, 7], 10)
-    expect decision.move == 6
-    expect decision.alternatives.sum(x => x.visits) == 10
-
-    // The move is known, but not for this side.
-    expect not searcher.advance(1, 6) and searcher.size() == 1
-    expect think(edit searcher, [6, 7], 0) fails :nothing_finished
-  }
-}
-
-test "past the tree, any legal move may be played" with Game = fake(["a1 b1 = 1 0, a1 b2 = 2 0"]) {
-  var scores = Set<Int>()
-  for seed in 0..20 {
-    var searcher = Searcher.new(Settings { ..usual, seed: u64(seed) })
-    scores.add(
-      think(edit searcher, [1], 1).alternatives[0].mean_score.to_int() else panic("a score")
-    )
-  }
-
-  expect scores == Set.of([1, 2])
-}
-
-test "past the tree, each legal move is about as likely as the others"
-    with Game = fake(["a1 b1 = 0 0, a1 b2 = 0 0, a1 b3 = 0 0, a1 b4 = 0 0, a1 b5 = 0 0"]) {
-  var replies = Map<Move, Int>()
-  for seed in 0..500 {
-    var searcher = Searcher.new(Settings { ..usual, seed: u64(seed) })
-    _ = think(edit searcher, [1], 1)
-    reply = Game.play.calls.last() else panic("a move")
-    replies.increment(reply.args.move)
-  }
-
-  // Each is played 100 times, give or take 9.
-  expect replies.size == 5 and replies.all((_, count) => 70 <= count <= 130)
+test "an exact tie goes to the lower code" with Game = fake(["a-4 = 1 0, a2 = 1 0, a7 = 1 0"]) {
+  decision = decide(each([-4, 2, 7, 8, 9], [9, 8, 7, 2, -4], [2, 9, -4, 8, 7]))
+  expect decision.alternatives.map(option => (option.move, option.visits))
+    == [(-4, 100), (2, 100), (7, 100), (8, 0), (9, 0)]
+  expect decision.move == -4
 }
 
 test "the size of one side's points changes nothing" {
@@ -213,6 +73,121 @@ test "a side's moves are ranked on its own scale" {
   // A third move widens b's scale, and leaves a's alone.
   with Game = fake(["b3 = 0 0"]) { _ = searcher.search(0, Choice { side: 1, moves: [3] }, 1) }
   expect searcher.best_for_b() == 2
+}
+
+test "the answer depends on the seed, and not on the order of moves or on pauses" (seed: u64) {
+  settings = Settings { ..usual, seed }
+  var whole = Searcher.new(settings), parts = Searcher.new(settings)
+  with Game = mixed_game() { _ = think(edit whole, [1, 2], 60) }
+  with Game = mixed_game() {
+    Game.lists_backward = true
+    for _ in 0..2 { _ = think(edit parts, [2, 1], 30) }
+  }
+
+  expect whole.tree == parts.tree
+}
+
+test "another seed imagines other deals" with Game = mixed_game() {
+  expect decide([1, 2]) != decide([1, 2], Settings { ..usual, seed: 2 })
+}
+
+// A saved game has to replay after an upgrade. cpp/tests/wrapper.cpp expects these seeds too.
+test "a seed gives the same deals in every run" with Game = fake(["a1 = 0 0"]) {
+  var searcher = Searcher.new(Settings { ..usual, seed: 42 })
+  _ = think(edit searcher, [1], 3)
+  expect Game.deal.calls.map(call => call.args.seed)
+    == [0x8ee445d14631c453, 0x9f62288718cc63b6, 0x677934ebdad555c5]
+}
+
+test "more exploration gives a poor move more visits" with Game = fake(["a1 = 1 0, a2 = 0 1"]) {
+  bold = decide([1, 2], Settings { ..usual, exploration: 3.0 })
+  expect bold.alternatives[1].visits > 2 * decide([1, 2]).alternatives[1].visits
+}
+
+test "bad settings are refused" {
+  expect Searcher.new(Settings { ..usual, sides: each(0, -1, Int.max_value()) }) fails :bad_settings
+  expect Searcher.new(Settings { ..usual, max_moves: 0 }) fails :bad_settings
+  expect Searcher.new(Settings { ..usual, look_ahead: -1 }) fails :bad_settings
+  expect Searcher.new(Settings { ..usual, min_visits: -1 }) fails :bad_settings
+  for exploration in [0.0, -1.0, F64.infinity(), 0.0 / 0.0] {
+    expect Searcher.new(Settings { ..usual, exploration }) fails :bad_settings
+  }
+}
+
+// The rest are of reused trees.
+
+test "the tree is reused after real moves, but not for a move that the player lacks" {
+  var searcher = Searcher.new(usual)
+  with Game = fake(["a1 b1 a5 = 9 0, a1 b1 a6 = 4 0, a1 b1 a7 = 1 0, a2 = 0 0"]) {
+    expect think(edit searcher, [1, 2]).move == 1
+  }
+
+  expect searcher.advance(2, 1) fails :unknown_side
+  expect searcher.advance(0, 1) and searcher.advance(1, 1) and searcher.size() == 4
+  with Game = fake(["a6 = 4 0, a7 = 1 0"]) {
+    inherited = think(edit searcher, [6, 7], 0)
+    expect inherited.move == 6 and think(edit searcher, [5, 6, 7], 0).move == 5
+    decision = think(edit searcher, [6, 7], 10)
+    expect decision.move == 6
+    expect decision.alternatives.sum(x => x.visits) == 10
+
+    // The move is known, but not for this side.
+    expect not searcher.advance(1, 6) and searcher.size() == 1
+    expect think(edit searcher, [6, 7], 0) fails :nothing_finished
+  }
+}
+
+test "kept visits are shown until a move is counted, but don't count toward the minimum" (
+  seed: u64,
+) {
+  var searcher = with_minimum(20, seed, exploration: 0.01)
+  with Game = fake(["a9 a1 = 10, a9 a2 = 5, a9 a3 = 0"]) { _ = think(edit searcher, [9], 101) }
+  expect searcher.advance(0, 9)
+
+  with Game = fake([the_choice]) {
+    expect visits(think(edit searcher, [1, 2, 3], 0)) == [98, 1, 1]
+    decision = think(edit searcher, [1, 2, 3], 1)
+    expect visits(decision) == [1, 1, 1] and decision.move == 1
+    expect visits(think(edit searcher, [1, 2, 3], 59)) == [20, 20, 20]
+    expect moves_played().last_items(60) == repeated([1, 2, 3], 20)
+    expect visits(think(edit searcher, [1, 2, 3], 10)) == [30, 20, 20]
+  }
+}
+
+test "what was learned about later play adds up from turn to turn" (seed: u64) {
+  var searcher = with_minimum(20, seed, exploration: 0.01)
+  with Game = fake(["a8 a9 a1 = 10, a8 a9 a2 = 5, a8 a9 a3 = 0"]) {
+    _ = think(edit searcher, [8], 102)
+  }
+
+  expect searcher.advance(0, 8)
+
+  with Game = fake(["a9 a1 = 10, a9 a2 = 5, a9 a3 = 0"]) {
+    expect visits(think(edit searcher, [9], 10)) == [10]
+    expect searcher.advance(0, 9)
+    expect visits(think(edit searcher, [1, 2, 3], 0)) == [108, 1, 1]
+  }
+}
+
+test "a search in which every playout is abandoned leaves the kept statistics as they were" {
+  var searcher = Searcher.new(usual)
+  with Game = fake(["a9 a1 b1 = 1 0, a9 a2 b1 = 0 1"]) { _ = think(edit searcher, [9]) }
+  expect searcher.advance(0, 9)
+  before = with Game = fake(["a1 b1 = 1 0, a2 b1 = 0 1"]) {
+    think(edit searcher, [1, 2], each(0, 1))
+  }
+
+  with Game = fake([each("", "a1 = ?, a2 = ?", "a1 b1 = ?, a2 b1 = ?")]) {
+    expect think(edit searcher, [1, 2], 20) == Decision { ..before, finished: 0, abandoned: 20 }
+  }
+}
+
+test "a move that was abandoned last turn isn't avoided in this one" {
+  var searcher = Searcher.new(usual)
+  with Game = fake(["a1 = ?"]) { expect think(edit searcher, [1], 1) fails :nothing_finished }
+  expect searcher.detours.avoids(tree.root, 0, 1)
+  _ = searcher.advance(0, 1)
+  expect not searcher.detours.avoids(tree.root, 0, 1)
 }
 
 test "after advancing, a side's scale covers the lines that were kept" {
@@ -268,189 +243,4 @@ test "advancing leaves no trace of playouts that began with another move" (
   var all = taught(lessons), kept = taught(lessons.filter(lesson => lesson.moves[0] == move))
   expect all.advance(0, move) == kept.advance(0, move)
   expect (all.tree, all.scales, all.detours) == (kept.tree, kept.scales, kept.detours)
-}
-
-test "an exact tie goes to the lower code" with Game = fake(["a-4 = 1 0, a2 = 1 0, a7 = 1 0"]) {
-  decision = decide(each([-4, 2, 7, 8, 9], [9, 8, 7, 2, -4], [2, 9, -4, 8, 7]))
-  expect decision.alternatives.map(option => (option.move, option.visits))
-    == [(-4, 100), (2, 100), (7, 100), (8, 0), (9, 0)]
-  expect decision.move == -4
-}
-
-test "more exploration gives a poor move more visits" with Game = fake(["a1 = 1 0, a2 = 0 1"]) {
-  bold = decide([1, 2], Settings { ..usual, exploration: 3.0 })
-  expect bold.alternatives[1].visits > 2 * decide([1, 2]).alternatives[1].visits
-}
-
-test "a move that was abandoned last turn isn't avoided in this one" {
-  var searcher = Searcher.new(usual)
-  with Game = fake(["a1 = ?"]) { expect think(edit searcher, [1], 1) fails :nothing_finished }
-  expect searcher.detours.avoids(tree.root, 0, 1)
-  _ = searcher.advance(0, 1)
-  expect not searcher.detours.avoids(tree.root, 0, 1)
-}
-
-test "a deal is only asked for weights beyond the tree, and not again if it has none"
-    with Game = fake(["a1 b2 a3 b4 = 1 0"]) {
-  var searcher = Searcher.new(usual)
-  Game.weigh.answer_next(:weighed([1.0]))
-  _ = think(edit searcher, [1], 4)
-  expect Game.weigh.calls.map(call => call.args.moves[0]) == [2, 3, 3, 4]
-}
-
-test "a bad weight or a failure to weigh ends the search, and the deal is released" {
-  (answer, problem) = each(
-    (Game.weigh.weighed([-1.0]), Problem.bad_weights),
-    (Game.weigh.weighed([]), Problem.bad_weights),
-    (Game.weigh.failed, Problem.game_failed),
-  )
-
-  Game.weigh.answer_next(answer)
-  expect_stopped_by(problem, "a1 b1 = 1 0")
-}
-
-test "a bad estimate or a failure to estimate ends the search, and the deal is released" {
-  (answer, problem) = each(
-    (Game.estimate.estimated([0.0, 0.0 / 0.0]), Problem.bad_scores),
-    (Game.estimate.estimated([0.0]), Problem.bad_scores),
-    (Game.estimate.failed, Problem.game_failed),
-  )
-
-  Game.estimate.answer_next(answer)
-  expect_stopped_by(problem, "a1 b1 = 1 0", Settings { ..usual, look_ahead: 0 })
-}
-
-test "an estimate doesn't hide a deal that has no moves" with Game = fake(["a1 b1 = 1 0"]) {
-  Game.turn.answer_next(:to_move(Choice { side: 0, moves: [1] }))
-  Game.turn.answer_next(:to_move(Choice { side: 1, moves: [] }))
-  expect decide([1], Settings { ..usual, look_ahead: 0 }) fails :no_moves
-  expect Game.estimate never called
-}
-
-const the_choice = "a1 = 10, a2 = 5, a3 = 0"
-
-fn with_minimum(min_visits: Int, seed: u64, exploration: F64 = 0.7) -> Searcher {
-  Searcher.new(Settings { ..usual, sides: 1, seed, exploration, min_visits })
-}
-
-test "short moves take turns, however they're listed" (seed: u64) {
-  moves: List<Move> = if each(false, true) { [3, 1, 2, 2] } else { [1, 2, 3] }
-  with Game = fake([moves.map(move => "a{move} = {15 - 5 * move}").join(", ")]) {
-    var searcher = with_minimum(4, seed)
-    decision = think(edit searcher, moves, 12)
-    expect moves_played() == repeated([1, 2, 3], 4)
-    expect visits(decision) == [4, 4, 4] and decision.move == 1
-    expect by_code(decision).map(option => option.available) == [12, 11, 10]
-  }
-}
-
-test "a search that can't reach the minimum adds no playouts, and still answers" (seed: u64)
-    with Game = fake([the_choice]) {
-  var searcher = with_minimum(each(4, Int.max_value()), seed)
-  decision = think(edit searcher, [1, 2, 3], 5)
-  expect Game.deal.calls.size == 5 and visits(decision) == [2, 2, 1] and decision.move == 1
-}
-
-test "playouts that the minimum doesn't need go to the best move" (seed: u64)
-    with Game = fake([the_choice]) {
-  var whole = with_minimum(50, seed), parts = with_minimum(50, seed), plain = with_minimum(0, seed)
-  decision = think(edit whole, [1, 2, 3], 1000)
-  expect visits(decision) == [900, 50, 50]
-  _ = think(edit parts, [1, 2, 3], 70)
-  expect think(edit parts, [1, 2, 3], 930).alternatives == decision.alternatives
-  expect visits(think(edit plain, [1, 2, 3], 1000)) == [985, 11, 4]
-}
-
-test "kept visits are shown until a move is counted, but don't count toward the minimum" (
-  seed: u64,
-) {
-  var searcher = with_minimum(20, seed, exploration: 0.01)
-  with Game = fake(["a9 a1 = 10, a9 a2 = 5, a9 a3 = 0"]) { _ = think(edit searcher, [9], 101) }
-  expect searcher.advance(0, 9)
-
-  with Game = fake([the_choice]) {
-    expect visits(think(edit searcher, [1, 2, 3], 0)) == [98, 1, 1]
-    decision = think(edit searcher, [1, 2, 3], 1)
-    expect visits(decision) == [1, 1, 1] and decision.move == 1
-    expect visits(think(edit searcher, [1, 2, 3], 59)) == [20, 20, 20]
-    expect moves_played().last_items(60) == repeated([1, 2, 3], 20)
-    expect visits(think(edit searcher, [1, 2, 3], 10)) == [30, 20, 20]
-  }
-}
-
-test "what was learned about later play adds up from turn to turn" (seed: u64) {
-  var searcher = with_minimum(20, seed, exploration: 0.01)
-  with Game = fake(["a8 a9 a1 = 10, a8 a9 a2 = 5, a8 a9 a3 = 0"]) {
-    _ = think(edit searcher, [8], 102)
-  }
-
-  expect searcher.advance(0, 8)
-
-  with Game = fake(["a9 a1 = 10, a9 a2 = 5, a9 a3 = 0"]) {
-    expect visits(think(edit searcher, [9], 10)) == [10]
-    expect searcher.advance(0, 9)
-    expect visits(think(edit searcher, [1, 2, 3], 0)) == [108, 1, 1]
-  }
-}
-
-test "estimated visits count toward the minimum" (seed: u64)
-    with Game = fake(["a1 = ~ 10, a2 = ~ 5, a3 = ~ 0"]) {
-  settings = Settings { ..usual, sides: 1, seed, exploration: 0.01, look_ahead: 0, min_visits: 4 }
-  var searcher = Searcher.new(settings)
-  decision = think(edit searcher, [1, 2, 3], 20)
-  expect visits(decision) == [12, 4, 4]
-  expect decision.alternatives.all(option => option.estimated == option.visits)
-}
-
-test "a short move that's being avoided is passed over" (seed: u64)
-    with Game = fake(["a1 = 10, a2 = ?, a3 = 0"]) {
-  var searcher = with_minimum(4, seed)
-  decision = think(edit searcher, [1, 2, 3], 16)
-  expect moves_played() == repeated([1, 2, 3, 2], 4)
-  expect (decision.finished, decision.abandoned) == (8, 8)
-  expect visits(decision) == [4, 0, 4] and decision.move == 1
-
-  // Move 2 is now the only short one, so each detour goes to the best move.
-  expect visits(think(edit searcher, [1, 2, 3], 8)) == [8, 0, 4]
-  expect moves_played()[16..] == repeated([1, 2], 4)
-}
-
-test "when every move is being avoided, the minimum plays no part" {
-  var third_moves = Set<Move>()
-  for seed in 0..20 {
-    with Game = fake(["a1 = ?, a2 = ?"]) {
-      var searcher = with_minimum(4, u64(seed))
-      expect think(edit searcher, [1, 2], 3) fails :nothing_finished
-      played = moves_played()
-      expect played[3 * seed..3 * seed + 2] == [1, 2]
-      third_moves.add(played[3 * seed + 2])
-    }
-  }
-
-  expect third_moves == Set.of([1, 2])
-}
-
-test "a short move waits for a deal that allows it, and holds up no other" (seed: u64) {
-  var searcher = with_minimum(4, seed, exploration: 0.01)
-  with Game = fake(["a1 = 10, a3 = 0, a7 = 99"]) {
-    decision = think(edit searcher, [1, 2, 3], 20)
-    expect visits(decision) == [16, 0, 4] and decision.finished == 20
-  }
-
-  with Game = fake([the_choice]) {
-    expect visits(think(edit searcher, [1, 2, 3], 4)) == [16, 4, 4]
-  }
-}
-
-test "a search in which every playout is abandoned leaves the kept statistics as they were" {
-  var searcher = Searcher.new(usual)
-  with Game = fake(["a9 a1 b1 = 1 0, a9 a2 b1 = 0 1"]) { _ = think(edit searcher, [9]) }
-  expect searcher.advance(0, 9)
-  before = with Game = fake(["a1 b1 = 1 0, a2 b1 = 0 1"]) {
-    think(edit searcher, [1, 2], each(0, 1))
-  }
-
-  with Game = fake([each("", "a1 = ?, a2 = ?", "a1 b1 = ?, a2 b1 = ?")]) {
-    expect think(edit searcher, [1, 2], 20) == Decision { ..before, finished: 0, abandoned: 20 }
-  }
 }
