@@ -1,25 +1,76 @@
 # nopeek
 
-Computer opponents for C++ card games, which play without seeing other hands.
+This library gives a C++ card game computer opponents that play sensibly without seeing other hands.
 
-Your game keeps its rules. It imagines deals that agree with what one player knows, and the library grows one search tree across all of them (information set Monte Carlo tree search). You get a move, statistics for the alternatives, and a tree to reuse next turn. The search is written in Stet, behind a small C++17 wrapper.
+Your game keeps its rules, and imagines deals that agree with what one player knows. The library plays those deals out, and grows one search tree across all of them, which is called information set Monte Carlo tree search. You get a move, statistics for the alternatives, and a tree to reuse next turn. The search is written in Stet, behind a small C++17 wrapper.
 
-## Build it
+## A first example
+This is the whole of [examples/high_card.cpp](examples/high_card.cpp), which decides whether to bet on a card:
+```cpp
+// You and an opponent each hold one card from 0 to 9. Fold and lose 1, or bet 3 on having the higher.
+#include <cstdio>
+
+#include "nopeek.hpp"
+
+enum : nopeek::Move { fold, bet };
+
+// An imagined game has every card.
+struct Showdown : nopeek::Deal {
+  int mine, theirs, won = 0;
+
+  Showdown(int mine, int theirs) : mine(mine), theirs(theirs) {}
+
+  bool is_over() const override { return won != 0; }
+  int side() const override { return 0; }
+  void list_moves(std::vector<nopeek::Move> &moves) const override { moves = {fold, bet}; }
+  double score(int side) const override { return side == 0 ? won : -won; }
+
+  bool play(nopeek::Move move) override {
+    won = move == fold ? -1 : mine > theirs ? 3 : -3;
+    return true;
+  }
+};
+
+// A view has only what the player knows.
+struct MyCard : nopeek::View {
+  int mine;
+
+  explicit MyCard(int mine) : mine(mine) {}
+
+  int side() const override { return 0; }
+  void list_moves(std::vector<nopeek::Move> &moves) const override { moves = {fold, bet}; }
+
+  std::unique_ptr<nopeek::Deal> deal(nopeek::Dice &dice) const override {
+    const int theirs = (mine + 1 + int(dice.below(9))) % 10;
+    return std::make_unique<Showdown>(mine, theirs);
+  }
+};
+
+int main() {
+  for (int card : {1, 5}) {
+    nopeek::Tree tree(/* sides */ 2, /* seed */ 42);
+    const nopeek::Decision decision = tree.search(MyCard(card), /* playouts */ 1000);
+    std::printf("With a %d, %s.\n", card, decision.move == bet ? "bet" : "fold");
+  }
+}
+```
+Run these commands in this folder. The first four build the library, and the last two build and run the example.
 ```sh
 stet build --lib c nopeek.stet -o dist
 cc -O2 -c dist/nopeek_rt.c -o dist/nopeek_rt.o
 c++ -std=c++17 -O2 -Idist -c cpp/nopeek.cpp -o dist/wrapper.o
 ar rs dist/libnopeek.a dist/nopeek_rt.o dist/wrapper.o
+c++ -std=c++17 -O2 -Icpp examples/high_card.cpp dist/libnopeek.a -pthread -o dist/high_card
+dist/high_card
 ```
-Your program needs only cpp/nopeek.hpp and dist/libnopeek.a. If it's a shared library, add `-fPIC` to both compiler lines. This builds and runs a hand of whist between four computer players:
-```sh
-c++ -std=c++17 -O2 -Icpp examples/whist.cpp dist/libnopeek.a -pthread -o dist/whist
-dist/whist 7
+The example prints:
+```text
+With a 1, fold.
+With a 5, bet.
 ```
+Your own program needs only dist/libnopeek.a and [cpp/nopeek.hpp](cpp/nopeek.hpp), which is also the reference. If it's a shared library, add `-fPIC` to the two lines that compile the library.
 
-## Use it
-Start from [examples/high_card.cpp](examples/high_card.cpp), a whole caller in under 50 lines. [examples/whist.hpp](examples/whist.hpp) is a real game, with teams and deals that respect the suits a player has shown to lack. [cpp/nopeek.hpp](cpp/nopeek.hpp) is the reference.
-
+## Use it in your game
 You implement two classes. A *side* is a player or a team, numbered from 0.
 
 | Class | It holds | It answers |
@@ -27,7 +78,9 @@ You implement two classes. A *side* is a player or a team, numbered from 0.
 | `nopeek::View` | What the player who is to move knows | `side`, `list_moves`, and `deal`, which imagines the rest |
 | `nopeek::Deal` | One imagined game | `is_over`, `side`, `list_moves`, `play` and `score`. Its destructor releases it |
 
-Then keep one tree for each computer player, as [examples/whist.cpp](examples/whist.cpp) does:
+Each *playout* of a search asks your view for a new deal, and plays it to the end. A playout is *abandoned* if your game finds no deal or gives up on a move, or if it reaches `Settings::max_moves` and gets no estimate. That limit is 10,000 unless you set it. Any other playout is *counted*, and is a *visit* to each move that it made in the tree.
+
+Keep one tree for each computer player, as [examples/whist.cpp](examples/whist.cpp) does:
 ```cpp
 // At this player's turn:
 const nopeek::Decision decision = trees[seat].search(whist::View(game), 10000);
@@ -43,26 +96,37 @@ game.play(decision.move);
 - **Give another player's face-down move one code,** whatever the card, and have the Deal pick the card. Otherwise the search plans its later turns as if it had seen it.
 - **Make a card that's turned up, or that this player draws, a move** with no alternative, whose code is the card. The tree then branches on it. If you don't, a reused tree's statistics mix all the cards that it might have been.
 - **To abandon a playout,** return null from `deal` or false from `play`. It changes no counts, so a move is judged only by its playouts that finish or are estimated. Score a draw as a finished game.
-- **Keep scores in proportion.** Moves are compared against the whole range of a side's scores, so a penalty of thousands hides a difference of a point. Leave a forbidden move out of the list instead.
 - **The budget is playouts and not time,** so that a seed repeats. To stay within a frame, call `search` several times with a few each. The first few may all be abandoned, so take `nothing_finished` as a reason to search more.
 - **Earlier searches are part of the history.** A reused tree holds their work, so a reloaded game replays only if it repeats the same searches, or uses a new tree each turn.
 - **An exception from your game** comes out of `search`, and the tree is still usable.
 
-In whist, a playout from the first trick takes 7 to 15 µs, depending on the machine, and adds about 200 bytes to the tree. Over 2,000 hands with 500 playouts a move, it took 8.5 of the 13 tricks from random players, and 6.9 from ones that win each trick as cheaply as they can. As in any search of this kind, it doesn't bluff or read anything into others' choices, unless your deals do.
+[examples/whist.hpp](examples/whist.hpp) is a real game, with teams, and with deals that respect the suits that a player has shown to lack. These commands play a hand of it between four computer players:
+```sh
+c++ -std=c++17 -O2 -Icpp examples/whist.cpp dist/libnopeek.a -pthread -o dist/whist
+dist/whist 7
+```
+Its output begins:
+```text
+North  Js 5s Th 5h 4h Ad 6d 5d 3d Ac Tc 8c 7c
+East   Qs Ts 9s 6s 2s Jh 9h 8h Qd Jd 9d 6c 5c
+South  As Ks 8s 7s Qh 7h 2h Kd Td 8d Jc 9c 4c
+West   4s 3s Ah Kh 6h 3h 7d 4d 2d Kc Qc 3c 2c
 
-## What opponents are imagined to know
-There's one tree for all deals, and it branches only on moves. That has two limits, which more playouts don't mend:
-- **Opponents act as if they can't see their own cards,** except for which moves are legal. If one can win by naming the suit that it holds, the search expects it to guess, and may choose a sure loss. Calling or folding in poker is a choice of this kind.
-- **Opponents act as if they can see the card that this player puts face down.** If one has to guess which of four it is, the search expects it to be right every time. It then takes a sure 0.25 over a move that's worth 0.75.
+Spades are trumps. Each play has the best moves' mean tricks, and their visits.
 
-The way round both is to have your Deal list just the move that this opponent would make from what it knows. In the first game, that's the suit of its card. In the second, it's one guess, drawn evenly from the deal's dice.
+North  Ac     Ac  6.01 ( 1387)   Ad  5.96 ( 1216)   Th  5.75 (  773)
+East   5c     5c  6.88 ( 5182)   6c  6.86 ( 4818)
+South  4c     4c  8.16 ( 4994)   9c  8.08 ( 3179)   Jc  7.96 ( 1827)
+West   2c     2c  5.47 ( 3868)   3c  5.46 ( 3740)   Qc  5.17 ( 1205)
+```
+In whist, a playout from the first trick takes 7 to 15 µs, depending on the machine, and adds about 200 bytes to the tree. Over 2,000 hands with 500 playouts a move, the search took 8.5 of the 13 tricks from random players, and 6.9 from ones that win each trick as cheaply as they can.
 
 ## Reuse a tree, or take a new one
 A *turn* begins with a new tree, or with each real move that you report to `advance`, and may have many searches. Your deals may have learned something from that move, so the player's moves are tried, ranked and given their minimum by this turn's playouts alone.
 
 Each move shows its kept statistics until this turn's first counted playout that begins with it, which starts them afresh. Until then it ranks after every move that has been counted this turn. So a search that counts nothing still answers from what was kept.
 
-**What was learned about later play is kept, and can be out of date.** So can the range of scores. If a bid has shown a strong hand, the tree may go on expecting the replies of a weak one, until this turn's playouts outweigh the old ones. Take a new tree when a real move changes your deals enough to change the best later play, the stakes, or which lines can finish. Do so too if you change your deals without reporting a move.
+What was learned about later play is kept, and [can be out of date](#reused-trees). Take a new tree when a real move changes your deals enough to change the best later play, the stakes, or which lines can finish. Do so too if you change your deals without reporting a move.
 
 ## Guide long playouts
 Random play almost never ends some games. Your Deal can help in two optional ways, which work alone or together. A playout is *beyond the tree* once it has made a move that's new to the tree.
@@ -103,19 +167,44 @@ nopeek::Tree tree(sides, seed, settings);
 ```
 One of the player's moves is *short* while it has fewer visits than that. Estimated visits count, and so do those from this turn's earlier searches, but not those from earlier turns. While any is short, each playout begins with the short move that has the fewest visits, and a tie goes to the lower code. The playout's later moves, its counting and the ranking are as usual.
 
-**A minimum leaves fewer playouts for the best moves,** since it adds none to those that you ask for. With three moves that score 10, 5 and 0, a minimum of 50 turns visits of 985, 11 and 4 into 900, 50 and 50. A minimum of 200 for eight discards takes up to 1,600 playouts.
+A minimum adds no playouts to those that you ask for, so it leaves fewer for the best moves. With three moves that score 10, 5 and 0, a minimum of 50 turns visits of 985, 11 and 4 into 900, 50 and 50. A minimum of 200 for eight discards takes up to 1,600 playouts.
 
 - If there are too few playouts to reach the minimum, the search answers from what it has. So check a move's `visits` before you show its mean.
 - A short move is passed over in a deal that doesn't list it, and while the search is steering around it after an abandoned playout. If they all are, the search chooses as it would with no minimum.
-- A move that's always abandoned stays short, so it keeps taking playouts, as described below.
+- A move that's always abandoned stays short, so it keeps taking playouts, as the next section describes.
 - A negative minimum is refused with `bad_settings`.
 
 ## When playouts are abandoned
 The search steers around moves that keep being abandoned, and gives them another chance now and then. If some of the player's moves never finish, and each has one visit or none this turn, they take up to about half of the playouts between them. That leaves at least a third for the sound moves, as long as every deal lists one, and the search has at least ten playouts for each move that doesn't finish.
 
-**A reply that has never been counted can't be judged.** The search steers around it, so a move that loses only to that reply looks like a win. The same goes for a winning follow-up of the player's own, whose move looks worse than it is, and may hardly be tried again.
+Steering has [limits](#abandoned-playouts). If lines that matter seldom finish, give estimates.
 
-Once an opponent's best reply has been counted, a player who has a choice goes on expecting it, however seldom it finishes. But its playouts still have to outweigh those that went around it at first. With 2,000 playouts, about 99 seeds in 100 see a sure loss whose reply is abandoned in 95% of deals, and about 30 do at 99%. If lines that matter seldom finish, give estimates.
+## Limits
+### What opponents are imagined to know
+The search doesn't bluff, and it reads nothing into others' choices unless your deals do. There's one tree for all deals, and it branches only on moves. That has two effects, which more playouts don't mend:
+- **Opponents act as if they can't see their own cards,** except for which moves are legal. If one can win by naming the suit that it holds, the search expects it to guess, and may choose a sure loss. Calling or folding in poker is a choice of this kind.
+- **Opponents act as if they can see the card that this player puts face down.** If one has to guess which of four it is, the search expects it to be right every time. It then takes a sure 0.25 over a move that's worth 0.75.
+
+The way round both is to have your Deal list just the move that this opponent would make from what it knows. In the first game, that's the suit of its card. In the second, it's one guess, drawn evenly from the deal's dice.
+
+### Scores and ranking
+- **A player that can't lose may pass forever,** since passing scores as well as winning now. To prevent that, have each move cost a little of the score, such as 0.001 of a win.
+- **One huge score hides the differences between the rest.** Moves are compared against the whole range of a side's scores, so a penalty of thousands hides a difference of a point. Leave a forbidden move out of the list instead.
+- **A huge constant in every score hides the differences too,** because they're lost to rounding. Take it off before you give the scores.
+- **A minimum of visits that isn't reached favors lower codes.** They get the visits that are left over when the playouts don't divide evenly, and a move is marked down for having fewer.
+
+### Abandoned playouts
+- **A reply that has never been counted can't be judged.** The search steers around it, so a move that loses only to that reply looks like a win. The same goes for a winning follow-up of the player's own, whose move looks worse than it is, and may hardly be tried again.
+- **A reply that seldom finishes takes many playouts to show.** Once an opponent's best reply has been counted, a player who has a choice goes on expecting it, however seldom it finishes. But its playouts still have to outweigh those that went around it at first. With 2,000 playouts, about 99 seeds in 100 see a sure loss whose reply is abandoned in 95% of deals, and about 30 do at 99%.
+- **If an opponent's best counted reply stops finishing, the player's move before it may stop finishing too,** and lose to a worse one. A new tree has no such reply to wait for.
+
+### Reused trees
+- **What was kept about later play can be out of date,** and so can the range of scores. If a bid has shown a strong hand, the tree may go on expecting the replies of a weak one, until this turn's playouts outweigh the old ones.
+- **`advance` keeps the memory of the lines that it drops.** Later searches use it again, and it's freed when the tree is destroyed.
+
+### Deals
+- **Nothing can check that your deals agree with what the player knows.**
+- **The whist example's deals are a little uneven once two other players lack a suit.** Each still agrees with what has been seen, but some are likelier than they should be.
 
 ## What's proved
 These hold for the Stet code, and stop at its C interface. It isn't proved that a call succeeds: indexes and counters inside the library are checked as it runs, and memory can run out. A tree here includes its seed and settings. That a new tree takes the ones that you give it is only tested.

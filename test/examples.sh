@@ -30,4 +30,16 @@ test_small_demos() {
 With a 5, bet." ]
 }
 
-run_side_by_side whist whist_demo rummy small_demos
+# Usage: first_block LANGUAGE
+first_block() { sed -n "/^\`\`\`$1\$/,\$p" README.md | sed -n '1d; /^```$/q; p'; }
+
+# README.md's first example is the real file, and its commands print what it says that they do.
+test_readme() {
+  first_block cpp | diff - examples/high_card.cpp
+  mkdir "$out/readme"
+  cp -R ./*.stet cpp examples "$out/readme"
+  first_block sh | (cd "$out/readme" && sh -e) > "$out/printed"
+  first_block text | diff - "$out/printed"
+}
+
+run_side_by_side whist whist_demo rummy small_demos readme
