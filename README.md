@@ -207,36 +207,59 @@ The way round both is to have your Deal list just the move that this opponent wo
 - **The whist example's deals are a little uneven once two other players lack a suit.** Each still agrees with what has been seen, but some are likelier than they should be.
 
 ## What's proved
-These hold for the Stet code, and stop at its C interface. It isn't proved that a call succeeds: indexes and counters inside the library are checked as it runs, and memory can run out. A tree here includes its seed and settings. That a new tree takes the ones that you give it is only tested.
+These hold for the Stet code, and stop at its C interface. It isn't proved that a call succeeds: indexes and counters inside the library are checked as it runs, and memory can run out. A tree here includes its seed and settings.
 
 Your game *doesn't peek* if its answers depend only on what the player knows, the deal's dice and the moves played in that deal. That includes whether it finds a deal, and its weights and estimates. Keeping to this is up to you.
 
-- **No peeking.** For a game that doesn't peek, the same tree, view and number of playouts give the same move and statistics, or the same error. They leave the same tree, so this carries on from turn to turn. It holds even if the real hidden cards decide the order and repeats of a list of moves, or the addresses of the view and its deals.
+- **The search doesn't peek.** For a game that doesn't peek, the same tree, view and number of playouts give the same move and statistics, or the same error. They leave the same tree, so this carries on from turn to turn. It holds even if the real hidden cards decide the order and repeats of a list of moves, or the addresses of the view and its deals.
 - **Only legal moves are tried.** A move is only played in a deal that has just listed it.
 - **Every deal is released exactly once** by the time that a search returns, with a move or an error. There's one deal at a time, and it isn't used after its release.
-- **An abandoned playout changes no counts.** Nor does one that fails. Neither adds a node, or changes a mean score or the range of scores. A playout that your game gives up is always abandoned. It does use up random numbers, and may steer the next playouts elsewhere. That has [limits](#when-playouts-are-abandoned).
-- **You can play the move that you get.** It's one of the view's moves, and the alternatives have all of those and no others. That it's the first of them is only tested.
+- **An abandoned playout changes no counts.** Nor does one that fails. Neither adds a node, or changes a mean score or the range of scores. A playout that your game gives up is always abandoned. It does use up random numbers, and may steer the next playouts elsewhere.
+- **You can play the move that you get.** It's one of the view's moves, and the alternatives have all of those and no others.
 - **Every playout is counted once.** A search that gives a move asked for as many deals as you gave it playouts, whatever the minimum. `finished` is how many reached the end of the game, `estimated` is how many gave an estimate, and `abandoned` is the rest.
 - **A search can be split in two,** with any minimum. For one view of a game that doesn't peek, two searches in a row leave the same tree as one with all of their playouts. The second gives the same move and alternatives as that one, or the same error. The first may end with `nothing_finished`, but not with any other error or an exception.
-- **Short moves come first.** A playout begins with the least visited short move, of those that its deal lists and that the search isn't steering around. Only that pick is proved. It's only tested that the visits and the steering behind it are right, that your game is asked to play it, and that the minimum affects no other move.
-- **A move of weight 0 isn't played while another has more,** once a deal has weighed them. That it's asked for weights at just the moves beyond the tree is only tested.
-- **An estimate never replaces a real result.** One is only asked for if the look-ahead is set, and the deal has just said that it isn't over. A playout ends with the scores that its deal gave. That those go into the means is only tested.
-- **A move isn't judged by deals where it couldn't be played.** Two parts of this are proved. At each turn in the tree, a playout notes just the moves that its deal listed, less any that the view lacks at the first turn. Counting that turn changes no move that wasn't noted, though where a turn has many moves, this rests on a check at each lookup. That each turn is counted at the right place in the tree is only tested.
+- **Short moves are picked first.** Going by the visits and the steering that the tree has on record, the pick for a playout's first move is the least visited short move, of those that its deal lists and that aren't being steered around.
+- **Once a deal has weighed its moves, one of weight 0 isn't played while another has more.**
+- **An estimate never replaces a real result.** One is only asked for if the look-ahead is set, and the deal has just said that it isn't over. A playout ends with the scores that its deal gave.
+- **A playout notes only the moves that it could have made.** At each turn in the tree, those are just the moves that its deal listed, less any that the view lacks at the first turn. Counting that turn changes no move that wasn't noted. Where a turn has many moves, that rests on a check at each lookup.
 - **A search ends,** even in a game that could go on forever, as long as each call to your game returns. It leaves the settings as they were.
-- **A turn's moves start from nothing.** After `advance`, their counts for the new turn are all 0. It's only tested that just this turn's playouts are then added, that moves are tried and ranked by those counts, and when the kept statistics are shown instead.
+- **A turn's moves start from nothing.** After `advance`, their counts for the new turn are all 0.
 - **`advance` keeps the settings and the random numbers.** If it returns false, it keeps nothing that was learned. It refuses only an unknown side, and then changes nothing.
 
 The compiler also checks that a search reaches nothing but your game, and that making or advancing a tree reaches nothing at all. So the library has no clock or randomness of its own beyond the seed.
 
 ## What's only tested
-- That a search gives a move at all when the game is sound, and how good the move is. Small games are compared with best play, with each ending abandoned in up to three deals out of four.
-- Which moves a search tries, when it asks for an estimate, what a playout adds to the counts, including availability and estimated visits, how the alternatives are ranked, and which lines and scores `advance` keeps. Whole searches are compared with a plain model, on games with random rules.
-- That moves which stop finishing leave a third of a search to the rest, and that a reply which seldom finishes is still expected, in generated games.
-- That moves are drawn in proportion to their weights, and independently of the dice.
-- That a game with no weights, estimates or minimum gets the moves and statistics that it always has, until a real move is reported or a playout is abandoned.
-- All of the C++ wrapper: that it passes on seeds, settings, moves, weights, estimates and scores unchanged, its defaults, that it destroys each deal before it asks for the next, and that a deal's dice last as long as it does. So are exceptions, threads, a search inside another, and releasing the live deal when memory runs out.
-- That other hidden cards give the same move and statistics through the wrapper, over whole games of whist with a reused tree. One of that test's views lets the real cards decide the order and repeats of its moves, and one that really peeks shows that the test can tell. Rummy has a smaller test of the same kind.
+Nothing in this list is proved. Most of it is tested by comparing whole searches with a plain model, on games with random rules.
+- **A search gives a move when the game is sound, and the move is a good one.** Small games are compared with best play, with each ending abandoned in up to three deals out of four.
+- **A new tree takes the seed and settings that you give it.**
+- **The search tries the moves that it should.** The visits and the steering behind the pick of a short move are right, your game is asked to play that move, and the minimum affects no other.
+- **A playout adds the right things to the counts.** Its scores or estimates go into the means, and availability and estimated visits are right. Each turn is counted at the right place in the tree, so that a move isn't judged by deals where it couldn't be played.
+- **The alternatives are ranked from best to worst,** and the move that you get is the first of them.
+- **A reused tree keeps the right lines and scores.** Just this turn's playouts are added to the player's moves, which are tried and ranked by those counts. Their kept statistics are shown until then.
+- **Weights and estimates are asked for at the right moves.** For weights, those are just the moves beyond the tree. Moves are drawn in proportion to their weights, and independently of the dice.
+- **Steering keeps a search going.** In generated games, moves that stop finishing leave a third of a search to the rest, and a reply that seldom finishes is still expected.
+- **A game with no weights, estimates or minimum gets the moves and statistics that it always has,** until a real move is reported or a playout is abandoned.
+- **The C++ wrapper works as its header says.** It has the right defaults, and passes on seeds, settings, moves, weights, estimates and scores unchanged. It destroys each deal before it asks for the next, and a deal's dice last as long as the deal does. The tests also cover exceptions, threads, a search inside another, and releasing the live deal when memory runs out.
+- **Other hidden cards give the same move and statistics through the wrapper,** over whole games of whist with a reused tree. One of that test's views lets the real cards decide the order and repeats of its moves, and one that really peeks shows that the test can tell. Rummy has a smaller test of the same kind.
 
-Settings, sides, weights, estimates and scores are checked on every call, and so is that each deal begins with the view's side and one of its moves. Nothing can check that your deals agree with what the player knows.
+Settings, sides, weights, estimates and scores are checked on every call, and so is that each deal begins with the view's side and one of its moves.
 
-The scripts in test/ build the library and run the C++ tests in cpp/tests/. The Stet tests are in the .tests files. The claim of no peeking is on `Searcher.search`, and blind.stet defines its terms. splitting.stet builds on it.
+## Work on the library
+These commands prove the claims, and run every test:
+```sh
+stet prove --thorough
+stet test --thorough --scripts
+```
+
+| Files | What they hold |
+|-|-|
+| nopeek.stet | The exports, and what they claim. The claim of no peeking is on `Searcher.search`. |
+| playout.stet, choosing.stet | The running of one playout, and the choice of each of its moves |
+| tree.stet, scale.stet, policy.stet, weights.stet | The counts, and the formulas that try, rank and draw moves |
+| detours.stet | Steering around abandoned playouts |
+| game.stet, imagined.stet | What the library asks of your game, and its only way to ask |
+| terms.stet, blind.stet, splitting.stet | The terms of the claims, and the proofs of no peeking and of splitting |
+| The .tests files | The tests in Stet. fake_game.tests, random_game.tests and transcript.tests have their shared helpers. |
+| cpp/, cpp/tests/, test/ | The wrapper, the tests in C++, and the scripts that build and run those |
+
+[NOTES.md](NOTES.md) has the rules that must always hold, and the finer ones that this page leaves out.
